@@ -1,0 +1,23 @@
+// drives --listen HOST:PORT
+//
+// Serves Guess the Failing Drives to players with plain line clients.
+
+import cli
+import net
+import sockets
+import ./server
+
+data Options is cli.Cli {
+  listen: net.Address,  // where players connect
+}
+
+// The exit code is 2 for a bad option, and 1 for any other failure.
+fn main() {
+  address = cli.read<Options>("drives").listen
+  listener = net.listen(address.host, address.port)
+  bound = Sockets.local_address(listener)?.endpoint() else panic("a TCP listener has a port")
+  _ = sockets.until_signal([:term, :int], 10s, () => {
+    Console.line("listening on {address.line_with_port(bound.port)}")
+    server.run(listener)
+  })
+}

@@ -1,0 +1,129 @@
+// The event loop. It splits each connection's bytes into lines, and sends back the session's
+// replies. Each round answers at most one line for each player, so a flood of commands from one
+// doesn't hold up the rest.
+import conns { Conns }
+import net
+import streams { LineReader }
+import tasks
+import ./session { Reply, Session }
+
+const max_line_bytes = 1024
+const shutdown_timeout = 3s
+
+const limits = conns.Limits {
+  max_unsent_bytes: 64 << 10,
+  max_connections: 1000,
+  idle_timeout: 2h,  // A game ends with its connection, so this has to outlast a lunch break.
+  write_timeout: 60s,
+}
+
+type PlayerId = Int
+
+type Player {
+  session: Session = Session.new(),
+  lines: LineReader = LineReader.new(max_line_bytes),
+  received: List<u8> = [],
+  has_finished_sending: Bool = false,
+  held_reply: Reply? = none,  // A reply that has to wait until the player has read earlier ones.
+}
+
+type Server {
+  connections: Conns<PlayerId> = Conns.new(limits),
+  players: Map<PlayerId, Player> = Map(),
+  ready: Set<PlayerId> = Set(),  // The players who may have a line to answer.
+  last_id: PlayerId = 0,
+}
+
+// Serves players until the task is canceled.
+pub fn run(listener: net.Conn) {
+  var server = Server {}
+  while tasks.yield_now() {
+    patience = if server.ready.is_empty() { forever } else { 0s }
+    tasks.limit_waits(patience, () => server.connections.wait_and_accept([listener.id()]))
+    while server.connections.next() is some(event) { server.handle(take event) }
+    for id in replace(edit server.ready, Set()) { server.take_turn(id) }
+  }
+
+  tasks.uncanceled(shutdown_timeout, () => server.shut_down())
+}
+
+fn Server.handle(edit self, take event: conns.Event<PlayerId>) {
+  match take event {
+    :accepted(connection, _) => @welcome(take connection)
+    :data(id, bytes) => {
+      edit player = @players.get(id) else return
+      player.received.extend(bytes)
+
+      // Nothing more is read until these lines are answered, which bounds a player's memory.
+      @connections.pause(id, true)
+      @ready.add(id)
+    }
+    :read_closed(id) => {
+      edit player = @players.get(id) else return
+      player.has_finished_sending = true
+      @ready.add(id)
+    }
+    :writable(id) => @ready.add(id)
+    :closed(id, reason) => {
+      _ = @players.swap_remove(id)
+      Log.line("player {id} left ({reason.name})")
+    }
+  }
+}
+
+fn Server.welcome(edit self, take connection: net.Conn) {
+  @last_id += 1
+  id = @last_id
+  if not @connections.add(id, take connection) { return }
+  Log.line("player {id} joined")
+  @players[id] = Player {}
+  @send(id, session.greeting())
+}
+
+fn Server.take_turn(edit self, id: PlayerId) {
+  edit player = @players.get(id) else return
+  if player.next_reply() is some(reply) {
+    @send(id, reply)
+  } else if player.has_finished_sending {
+    @hang_up(id)
+  } else {
+    @connections.pause(id, false)
+  }
+}
+
+// Returns none if every whole line has been answered.
+fn Player.next_reply(edit self) -> Reply? {
+  if @held_reply.take() is some(reply) { return reply }
+  has_line = @lines.next_from_buffer(edit @received, @has_finished_sending) catch _ {
+    return @session.refuse("That line is too long.")
+  }
+
+  if has_line { @session.answer(@lines.line().utf8_lossy()) } else { none }
+}
+
+fn Server.send(edit self, id: PlayerId, take reply: Reply) {
+  match @connections.send(id, reply.text) {
+    :queued if reply.is_last => @hang_up(id)
+    :queued => @ready.add(id)
+    :full => if edit @players.get(id) is some(player) { player.held_reply = reply }
+    :closed => {}
+  }
+}
+
+fn Server.hang_up(edit self, id: PlayerId) {
+  _ = @players.swap_remove(id)
+  @connections.pause(id, false)  // A clean close has to see the peer's.
+  @connections.close(id)
+}
+
+fn Server.shut_down(edit self) {
+  for id in @players.keys() {
+    _ = @connections.send(id, "The server is shutting down.\n")
+    @hang_up(id)
+  }
+
+  while not @connections.is_empty() and not tasks.is_canceled() {
+    @connections.wait()
+    while @connections.next() is some(event) { @handle(take event) }
+  }
+}
