@@ -1,0 +1,28 @@
+// The parts of the game that every player is told: its calendar, its racks and its suppliers.
+
+pub const last_day = 120
+
+pub type Day = Int where 1 <= it <= last_day
+
+// An order for a batch takes `lead_days` to arrive.
+pub table Batch | letter: Str | lead_days: Lead {
+  a             | "A"         | 3
+  b             | "B"         | 5
+  c             | "C"         | 8
+}
+
+pub const longest_lead = 8
+
+pub type Lead = Int where 1 <= it <= longest_lead
+
+pub const rack_count = 3
+pub const bays_per_rack = 8
+pub const bay_count = rack_count * bays_per_rack
+
+pub type Bay = Int where 0 <= it < bay_count
+
+// The batches take turns along the racks, so mirror partners are never from the same one.
+pub fn batch_of(bay: Bay) -> Batch { Batch.all[bay % 3] }
+
+// The most spares of one batch that may be on the shelf and on order together.
+pub const max_stock = 99
