@@ -21,6 +21,15 @@ pub const bay_count = rack_count * bays_per_rack
 
 pub type Bay = Int where 0 <= it < bay_count
 
+pub const all_bays: List<Bay> = List.filled_by(bay_count, bay => bay)
+
+// Neighboring bays mirror each other.
+pub fn partner_of(bay: Bay) -> Bay {
+  claim result != bay and result / 2 == bay / 2
+
+  if bay % 2 == 0 { bay + 1 } else { bay - 1 }
+}
+
 // The batches take turns along the racks, so mirror partners are never from the same one.
 pub fn batch_of(bay: Bay) -> Batch { Batch.all[bay % 3] }
 

@@ -75,6 +75,12 @@ pub fn World.first_drive(self, bay: Bay) -> Drive {
 }
 
 pub fn World.health(self, drive: Drive, day: Day) -> Health {
+  claim (result is :failed(_)) == (day >= @failure_day(drive))
+  claim if result is :failed(on) { on == @failure_day(drive) }
+
+  // Nothing is told before it happens.
+  claim if result is :warning(since) { since <= day }
+
   fate = @fate(drive)
   if day >= fate.fails_on { return :failed(fate.fails_on) }
   if fate.warns_on is some(since) and day >= since { :warning(since) } else { :healthy }
@@ -82,7 +88,12 @@ pub fn World.health(self, drive: Drive, day: Day) -> Health {
 
 // The next two give secrets away, so package.stet says who may call them.
 
-pub fn World.failure_day(self, drive: Drive) -> Int { @fate(drive).fails_on }
+pub fn World.failure_day(self, drive: Drive) -> Int {
+  // No drive is dead on arrival, or on the first day.
+  claim result > drive.arrives_on and result > 1
+
+  @fate(drive).fails_on
+}
 
 pub fn World.unseal(self) -> Truth { reveal @truth }
 
