@@ -1,7 +1,7 @@
 // One game in progress: the fleet, and what each day and each action does to it.
 //
-// A day's failures happen in its morning, before the player acts.
-import ./rules { Bay, Day, all_bays, bay_count, last_day, partner_of }
+// A day's deliveries and failures happen in its morning, before the player acts.
+import ./rules { Batch, Bay, Day, all_bays, batch_of, bay_count, last_day, max_stock, partner_of }
 import ./world { Drive, Health, Seed, World }
 
 // A drive, and the day on which it stopped being used.
@@ -12,12 +12,20 @@ pub unique type Game {
   world: World,
   pub readonly day: Day = 1,
   pub readonly bays: List<Drive>,  // A failed drive stays in its bay until it's swapped.
-  pub readonly failures: List<Retired> = [],
+  pub readonly stock: List<Drive>,  // On the shelf or on order, in the order they were bought.
+  pub readonly failures: List<Retired> = [],  // In a bay.
+  pub readonly dead_spares: List<Retired> = [],  // Failed on the shelf.
+  pub readonly early_swaps: List<Retired> = [],
+  pub readonly drives_bought: Int = 0,
   pub readonly data_losses: Int = 0,
   pub readonly down_days: Int = 0,  // Each bay that's down at the end of a day adds one.
 }
   claim @bays.size == bay_count
   claim 0 <= @data_losses <= bay_count * @day and 0 <= @down_days <= bay_count * @day
+
+  // No drive is in a bay before it has arrived, and no dead drive counts as a spare.
+  claim every drive in @bays { drive.arrives_on <= @day }
+  claim every drive in @stock { @day <= drive.arrives_on or @day < @world.failure_day(drive) }
 
   // Nothing that a player does changes any drive's failure day.
   claim every method { identical(@world, old @world) }
@@ -26,7 +34,11 @@ pub fn Game.new(seed: Seed) -> Game {
   claim identical(result.world, World.new(seed))
 
   world = World.new(seed)
-  Game { world, bays: all_bays.map(bay => world.first_drive(bay)) }
+  Game {
+    world,
+    bays: all_bays.map(bay => world.first_drive(bay)),
+    stock: Batch.all.map(batch => Drive { batch, arrives_on: 1, number: 1 }),
+  }
 }
 
 pub fn Game.health(self, drive: Drive) -> Health { @world.health(drive, @day) }
@@ -61,15 +73,95 @@ pub fn data_is_lost_with_the_last_copy(game: Game, bay: Bay) -> Bool {
   losses == if last_copy_fails_on == game.day { 1 } else { 0 }
 }
 
+pub fn Game.is_on_shelf(self, drive: Drive) -> Bool {
+  claim result == (drive.arrives_on <= @day)
+
+  drive.age(@day) >= 0
+}
+
+pub fn Game.spares(self, batch: Batch) -> Int {
+  claim result >= 0
+
+  @stock.count(drive => drive.batch == batch and @is_on_shelf(drive))
+}
+
+// The spares on the shelf and those on order.
+pub fn Game.stock_size(self, batch: Batch) -> Int { @stock.count(drive => drive.batch == batch) }
+
+pub type Quantity = Int where 1 <= it <= max_stock
+pub type OrderRefusal = too_late | no_room
+
+// Returns the day on which the drives will be on the shelf.
+pub fn Game.order(edit self, batch: Batch, quantity: Quantity) -> Day fails OrderRefusal {
+  claim fails
+    == (old @day + batch.lead_days > last_day
+      or (old self).stock_size(batch) + quantity > max_stock)
+  claim if fails { identical(self, old self) }
+  claim identical(self, Game { ..old self, stock: @stock, drives_bought: @drives_bought })
+  claim if succeeds {
+    result == @day + batch.lead_days
+      and @stock.size == (old @stock).size + quantity
+      and @stock[..(old @stock).size] == old @stock
+      and every drive in @stock[(old @stock).size..] {
+        drive.batch == batch and drive.arrives_on == result
+      }
+  }
+
+  arrives_on = Day.of(@day + batch.lead_days) else fail OrderRefusal.too_late
+  if @stock_size(batch) + quantity > max_stock { fail OrderRefusal.no_room }
+
+  // Numbering goes on from today's earlier orders, so splitting an order gets the same drives.
+  earlier = @stock.count(drive => drive.batch == batch and drive.arrives_on == arrives_on)
+  @stock.extend(List.filled_by(quantity, i => Drive { batch, arrives_on, number: earlier + i + 1 }))
+  @drives_bought += quantity
+  arrives_on
+}
+
+pub data NoSpare {}
+
+// Replaces a bay's drive, working or not, with the oldest spare of its batch.
+pub fn Game.swap(edit self, bay: Bay) fails NoSpare {
+  claim fails == ((old self).spares(batch_of(bay)) == 0)
+  claim if fails { identical(self, old self) }
+  claim identical(self, Game { ..old self, bays: @bays, stock: @stock, early_swaps: @early_swaps })
+
+  // The new drive is one of the spares, and it's the only one that leaves the stock.
+  claim if succeeds {
+    any at in 0..(old @stock).size {
+      @bays[bay] == (old @stock)[at] and @stock == (old @stock)[..at] + (old @stock)[at + 1..]
+    }
+  }
+
+  claim if succeeds { @bays[bay].batch == batch_of(bay) and not @is_down(bay) }
+  claim every other: Bay { other == bay or @bays[other] == (old @bays)[other] }
+
+  // The old drive is recorded as swapped early only if it still works.
+  claim if succeeds and @day < @world.failure_day((old @bays)[bay]) {
+    @early_swaps == old @early_swaps + [Retired { drive: (old @bays)[bay], day: @day }]
+  } else {
+    @early_swaps == old @early_swaps
+  }
+
+  at = @stock.find_where(drive => drive.batch == batch_of(bay) and @is_on_shelf(drive))
+    else fail NoSpare {}
+  if not @is_down(bay) { @early_swaps.push(Retired { drive: @bays[bay], day: @day }) }
+  @bays[bay] = @stock.remove(at)
+}
+
 pub fn Game.next_day(edit self) {
   require @day < last_day
 
-  claim @day == old @day + 1 and @bays == old @bays
+  claim @day == old @day + 1 and @bays == old @bays and @early_swaps == old @early_swaps
+  claim @stock == (old @stock).filter(drive => @day < @world.failure_day(drive))
   claim @data_losses == old @data_losses + all_bays.count(bay => @lost_data_today(bay))
   claim @failures.size == (old @failures).size + all_bays.count(bay => @failed_today(bay))
 
   bays_down = all_bays.count(bay => @is_down(bay))
-  @day += 1
+  tomorrow = @day + 1
+  dead = @stock.filter(drive => @world.health(drive, tomorrow) is :failed(_))
+  @stock = @stock.filter(drive => @world.health(drive, tomorrow) is not :failed(_))
+  @dead_spares.extend(dead.map(drive => Retired { drive, day: tomorrow }))
+  @day = tomorrow
   @down_days += bays_down
 
   failed = all_bays.filter(bay => @failed_today(bay))

@@ -30,3 +30,63 @@ test "partners that fail on the same day lose data once" {
 
   expect ties > 0
 }
+
+test "an order arrives on its stated day, and no sooner" {
+  batch = each(Batch.all)
+  lead = [3, 5, 8][Int(batch)]
+  day = each(1, 7, last_day - lead)
+  var game = Game.new(1)
+  game.wait_until(day)
+  while game.spares(batch) > 0 { game.swap(Int(batch)) }
+
+  expect game.order(batch, 2) == day + lead
+  game.wait_until(day + lead - 1)
+  expect game.spares(batch) == 0
+  expect game.swap(Int(batch)) fails NoSpare {}
+  game.next_day()
+  expect game.spares(batch) == 2
+}
+
+test "an order that can't arrive in time, or be stored, is refused" {
+  var game = Game.new(1)
+  expect game.order(:a, 99) fails :no_room
+  _ = game.order(:a, 98)
+  expect game.order(:a, 1) fails :no_room
+  game.wait_until(116)
+  expect game.order(:b, 1) fails :too_late
+  expect game.drives_bought == 98
+}
+
+test "splitting an order gets the same drives" {
+  var whole = Game.new(1), split = Game.new(1)
+  _ = whole.order(:b, 3)
+  _ = split.order(:b, 1)
+  _ = split.order(:b, 2)
+  expect whole.stock == split.stock
+}
+
+test "a swap fits the oldest spare, and a mended mirror keeps its data" {
+  var game = Game.new(1)
+  days = game.failure_days()
+  bay = days.find_min_by(fails_on => fails_on) else panic("there are bays")
+  _ = game.order(batch_of(bay), 1)
+  game.wait_until(days[bay])
+  game.swap(bay)
+
+  expect game.bays[bay] == Drive { batch: batch_of(bay), arrives_on: 1, number: 1 }
+  expect game.early_swaps.is_empty()
+  game.wait_until(days[partner_of(bay)])
+  expect game.failed_today(partner_of(bay))
+  expect game.lost_data_today(partner_of(bay)) == game.is_down(bay)
+}
+
+test "a spare that fails on the shelf leaves the stock on that day" {
+  var game = Game.new(1)
+  _ = game.order(:a, 98)
+  spares = game.stock
+  game.wait_until(last_day)
+
+  expect not game.dead_spares.is_empty()
+  expect game.dead_spares.size + game.stock.size == spares.size
+  for dead in game.dead_spares { expect dead.day == game.world.failure_day(dead.drive) }
+}
