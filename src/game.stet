@@ -2,12 +2,13 @@
 //
 // A day's deliveries and failures happen in its morning, before the player acts.
 import ./rules { Batch, Bay, Day, all_bays, batch_of, bay_count, last_day, max_stock, partner_of }
-import ./world { Drive, Health, Seed, World }
+import ./tally { Tally }
+import ./world { Drive, Health, Seed, Truth, World }
 
 // A drive, and the day on which it stopped being used.
 pub data Retired { drive: Drive, day: Day }
 
-// A game can't be copied, so nothing can try out a copy to see what's coming.
+// A game can't be copied, and `finish` uses it up. So nothing can get its secrets and play on.
 pub unique type Game {
   world: World,
   pub readonly day: Day = 1,
@@ -27,6 +28,9 @@ pub unique type Game {
   claim every drive in @bays { drive.arrives_on <= @day }
   claim every drive in @stock { @day <= drive.arrives_on or @day < @world.failure_day(drive) }
 
+  // No drive that failed is ever counted as swapped early.
+  claim every swap in @early_swaps { swap.day < @world.failure_day(swap.drive) }
+
   // Nothing that a player does changes any drive's failure day.
   claim every method { identical(@world, old @world) }
 
@@ -43,34 +47,28 @@ pub fn Game.new(seed: Seed) -> Game {
 
 pub fn Game.health(self, drive: Drive) -> Health { @world.health(drive, @day) }
 
-pub fn Game.is_down(self, bay: Bay) -> Bool {
-  claim result == (@world.failure_day(@bays[bay]) <= @day)
+fn Game.failure_day(self, bay: Bay) -> Int { @world.failure_day(@bays[bay]) }
 
-  @health(@bays[bay]) is :failed(_)
-}
+pub fn Game.is_down(self, bay: Bay) -> Bool { @failure_day(bay) <= @day }
 
-pub fn Game.failed_today(self, bay: Bay) -> Bool {
-  claim result == (@world.failure_day(@bays[bay]) == @day)
+fn Game.bays_down(self) -> Int { all_bays.count(bay => @is_down(bay)) }
 
-  @health(@bays[bay]) == :failed(@day)
-}
-
-// Whether this bay's drive failed today with its partner already down. If both fail on one day, the
-// lower bay is taken to have gone first.
-pub fn Game.lost_data_today(self, bay: Bay) -> Bool {
+// Whether this bay's drive fails on that day with its partner already down. If both fail on one
+// day, the lower bay is taken to go first.
+fn Game.loses_data_on(self, bay: Bay, day: Day) -> Bool {
   partner = partner_of(bay)
-  @failed_today(bay) and @is_down(partner) and (partner < bay or not @failed_today(partner))
+  @failure_day(bay) == day and (@failure_day(partner), partner) < (day, bay)
 }
+
+pub fn Game.lost_data_today(self, bay: Bay) -> Bool { @loses_data_on(bay, @day) }
 
 // A mirror loses data once on the day that it loses its last working drive, and on no other day.
-pub fn data_is_lost_with_the_last_copy(game: Game, bay: Bay) -> Bool {
+pub fn data_is_lost_with_the_last_copy(game: Game, bay: Bay, day: Day) -> Bool {
   claim result
 
-  mirror = [bay, partner_of(bay)]
-  last_copy_fails_on =
-    max(game.world.failure_day(game.bays[mirror[0]]), game.world.failure_day(game.bays[mirror[1]]))
-  losses = Int(game.lost_data_today(mirror[0])) + Int(game.lost_data_today(mirror[1]))
-  losses == if last_copy_fails_on == game.day { 1 } else { 0 }
+  partner = partner_of(bay)
+  losses = Int(game.loses_data_on(bay, day)) + Int(game.loses_data_on(partner, day))
+  losses == Int(max(game.failure_day(bay), game.failure_day(partner)) == day)
 }
 
 pub fn Game.is_on_shelf(self, drive: Drive) -> Bool {
@@ -136,7 +134,7 @@ pub fn Game.swap(edit self, bay: Bay) fails NoSpare {
   claim every other: Bay { other == bay or @bays[other] == (old @bays)[other] }
 
   // The old drive is recorded as swapped early only if it still works.
-  claim if succeeds and @day < @world.failure_day((old @bays)[bay]) {
+  claim if succeeds and @day < (old self).failure_day(bay) {
     @early_swaps == old @early_swaps + [Retired { drive: (old @bays)[bay], day: @day }]
   } else {
     @early_swaps == old @early_swaps
@@ -153,18 +151,40 @@ pub fn Game.next_day(edit self) {
 
   claim @day == old @day + 1 and @bays == old @bays and @early_swaps == old @early_swaps
   claim @stock == (old @stock).filter(drive => @day < @world.failure_day(drive))
-  claim @data_losses == old @data_losses + all_bays.count(bay => @lost_data_today(bay))
-  claim @failures.size == (old @failures).size + all_bays.count(bay => @failed_today(bay))
+  claim @failures.size
+    == (old @failures).size + @bays.count(drive => @world.failure_day(drive) == @day)
+  claim @data_losses
+    == old @data_losses + all_bays.count(bay => (old self).loses_data_on(bay, @day))
 
-  bays_down = all_bays.count(bay => @is_down(bay))
   tomorrow = @day + 1
-  dead = @stock.filter(drive => @world.health(drive, tomorrow) is :failed(_))
-  @stock = @stock.filter(drive => @world.health(drive, tomorrow) is not :failed(_))
-  @dead_spares.extend(dead.map(drive => Retired { drive, day: tomorrow }))
+  bays_down = @bays_down()
+  data_losses = all_bays.count(bay => @loses_data_on(bay, tomorrow))
+  failed = @bays.filter(drive => @world.failure_day(drive) == tomorrow)
+  dead = @stock.filter(drive => @world.failure_day(drive) <= tomorrow)
+
+  @stock = @stock.filter(drive => tomorrow < @world.failure_day(drive))
   @day = tomorrow
   @down_days += bays_down
+  @data_losses += data_losses
+  @failures.extend(failed.map(drive => Retired { drive, day: tomorrow }))
+  @dead_spares.extend(dead.map(drive => Retired { drive, day: tomorrow }))
+}
 
-  failed = all_bays.filter(bay => @failed_today(bay))
-  @data_losses += all_bays.count(bay => @lost_data_today(bay))
-  @failures.extend(failed.map(bay => Retired { drive: @bays[bay], day: @day }))
+pub data Ending { truth: Truth, day: Day, tally: Tally }
+
+// Ends the game at the close of today. Waste is only worked out here, since it tells the future.
+pub fn Game.finish(take self) -> Ending {
+  claim result.tally.wasted_days
+    == (old @early_swaps).sum(swap => (old @world).failure_day(swap.drive) - swap.day)
+
+  tally = Tally {
+    drives_bought: @drives_bought,
+    early_swaps: @early_swaps.size,
+    wasted_days: @early_swaps.sum(swap => @world.failure_day(swap.drive) - swap.day),
+    failures: @failures.size,
+    down_days: @down_days + @bays_down(),
+    data_losses: @data_losses,
+  }
+
+  Ending { truth: @world.unseal(), day: @day, tally }
 }

@@ -76,8 +76,8 @@ test "a swap fits the oldest spare, and a mended mirror keeps its data" {
   expect game.bays[bay] == Drive { batch: batch_of(bay), arrives_on: 1, number: 1 }
   expect game.early_swaps.is_empty()
   game.wait_until(days[partner_of(bay)])
-  expect game.failed_today(partner_of(bay))
-  expect game.lost_data_today(partner_of(bay)) == game.is_down(bay)
+  expect game.is_down(partner_of(bay))
+  expect not game.is_down(bay) and not game.lost_data_today(partner_of(bay))
 }
 
 test "a spare that fails on the shelf leaves the stock on that day" {
@@ -89,4 +89,29 @@ test "a spare that fails on the shelf leaves the stock on that day" {
   expect not game.dead_spares.is_empty()
   expect game.dead_spares.size + game.stock.size == spares.size
   for dead in game.dead_spares { expect dead.day == game.world.failure_day(dead.drive) }
+}
+
+test "an early swap wastes the days that were left, and a failed drive wastes none" {
+  days_early = each(5, 1, 0, -3)
+  var game = Game.new(1)
+  game.wait_until(game.failure_days()[0] - days_early)
+  game.swap(0)
+  tally = game.finish().tally
+
+  expect tally.wasted_days == max(days_early, 0)
+  expect tally.early_swaps == if days_early > 0 { 1 } else { 0 }
+}
+
+test "life beyond the last day is waste too" {
+  var long_lives = 0
+  for seed in 0..10 {
+    var game = Game.new(seed)
+    days = game.failure_days()
+    bay = days.find_where(fails_on => fails_on > last_day) else continue
+    game.swap(bay)
+    expect game.finish().tally.wasted_days == days[bay] - 1
+    long_lives += 1
+  }
+
+  expect long_lives > 0
 }

@@ -35,3 +35,18 @@ pub fn batch_of(bay: Bay) -> Batch { Batch.all[bay % 3] }
 
 // The most spares of one batch that may be on the shelf and on order together.
 pub const max_stock = 99
+
+// What a player pays for, in points.
+pub table Charge | title: Str          | price: Price {
+  purchase       | "drives bought"     | 20
+  early_swap     | "early swaps"       | 10
+  waste          | "drive-days wasted" | 1
+  failure        | "failures"          | 150
+  downtime       | "bay-days down"     | 10
+  data_loss      | "data losses"       | 500
+}
+
+pub type Price = Int where 1 <= it <= 1000
+
+// A failure costs more than a planned swap.
+claim Charge.failure.price > Charge.early_swap.price
