@@ -27,7 +27,7 @@ sealed Hidden
 
 pub type World { truth: Hidden<Truth> }
 
-const max_starting_age = 30
+pub const max_starting_age = 30
 
 // A drive ages from the day that it arrives, on the shelf or in a bay. The first drives in the
 // racks arrived on day 0 or earlier. `number` tells apart those of a batch that arrive together.
@@ -104,7 +104,7 @@ data Fate { fails_on: Int, warns_on: Int? }
 
 // The unluckiest draw is a hazard of 53 ln 2, which the flattest and longest curve reaches at 2,300
 // days.
-const max_life = 10_000
+pub const max_life = 10_000
 
 // Half of the drives warn shortly before they fail. Some others raise a false alarm, at an age that
 // has nothing to do with their failure, and the rest fail silently.
