@@ -23,6 +23,9 @@ pub type Bay = Int where 0 <= it < bay_count
 
 pub const all_bays: List<Bay> = List.filled_by(bay_count, bay => bay)
 
+// What players call a bay. Bay 203 is the third in the second rack.
+pub fn bay_label(bay: Bay) -> Int { (bay / bays_per_rack + 1) * 100 + bay % bays_per_rack + 1 }
+
 // Neighboring bays mirror each other.
 pub fn partner_of(bay: Bay) -> Bay {
   claim result != bay and result / 2 == bay / 2

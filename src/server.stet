@@ -20,7 +20,7 @@ const limits = conns.Limits {
 type PlayerId = Int
 
 type Player {
-  session: Session = Session.new(),
+  session: Session,
   lines: LineReader = LineReader.new(max_line_bytes),
   received: List<u8> = [],
   has_finished_sending: Bool = false,
@@ -76,7 +76,7 @@ fn Server.welcome(edit self, take connection: net.Conn) {
   id = @last_id
   if not @connections.add(id, take connection) { return }
   Log.line("player {id} joined")
-  @players[id] = Player {}
+  @players[id] = Player { session: Session.new() }
   @send(id, session.greeting())
 }
 

@@ -1,0 +1,70 @@
+const no_game = "[no game | type new or help]\n"
+
+fn Session.say(edit self, line: Str) -> Text { @answer(line).text }
+
+fn playing(seed: Seed) -> Session {
+  var session = Session.new()
+  _ = session.say("new {seed}")
+  session
+}
+
+fn Session.day(self) -> Int { @game?.day else panic("there's no game") }
+
+// Returns all the replies on the way.
+fn Session.wait_until(edit self, day: Int) -> Text {
+  var replies = ""
+  while @day() < day { replies.add(@say("wait {day - @day()}")) }
+  replies
+}
+
+// Players keep seeds to replay them, so a change to any of these numbers would be noticed.
+test "seed 42 always starts the same way, and a wait stops at the first news" {
+  var session = Session.new()
+  expect session.say("new 42").starts_with("""
+    New game, with seed 42. Each row is a mirror.
+    bay  drive  age  health  |  bay  drive  age  health
+    101  A0-1    30  ok      |  102  B0-2    14  ok
+    """)
+  expect session.say("wait 30") == """
+    Day 12.
+    FAILED: bay 306 (A0-22) at age 12.
+    Down: 306 (A0-22).
+    Oldest: A in 101 at age 41, B in 105 at age 35, C in 308 at age 38.
+    [day 12 of 120 | spares A:1 B:1 C:1]
+
+    """
+  expect session.say("wait").starts_with("Day 13.\nDown: 306 (A0-22).\n")
+  expect session.say("wait 30").starts_with("Day 15.\nSpare A1-1 died on the shelf at age 14.\n")
+  expect session.say("wait 30").starts_with("Day 19.\nWARNING: bay 205 (A0-13) at age 21.\n")
+  expect session.say("status").contains("Warnings: 205 (A0-13) since day 19.\n")
+
+  racks = session.say("racks")
+  expect racks.contains("205  A0-13   21  WARNING day 19")
+  expect racks.contains("306  A0-22   12  FAILED day 12\n")
+  expect racks.contains("Spares: B1-1 at age 18, C1-1 at age 18.\n")
+}
+
+test "every failure and every loss is announced once" {
+  var session = playing(each(0..5))
+  replies = session.wait_until(last_day)
+  tally = (session.game.take() else panic("there's no game")).finish().tally
+  expect replies.count("FAILED: ") == tally.failures
+  expect replies.count("DATA LOST: ") == tally.data_losses and tally.data_losses > 0
+}
+
+test "the player gets to act on the last day, and one more wait ends the game" {
+  var session = playing(42)
+  expect session.wait_until(last_day).contains("Day 120. This is the last day")
+  reply = session.say("wait")
+  expect reply.starts_with("Game over on day 120") and reply.ends_with(no_game)
+}
+
+test "a move needs a game, and a game isn't lost to a stray new" {
+  var session = Session.new()
+  expect session.say("wait") == "Sorry: There's no game yet. Type new to start one.\n{no_game}"
+  _ = session.say("new 42")
+  _ = session.say("wait 3")
+  expect session.say("new").starts_with("Sorry: You're in a game.") and session.day() == 4
+  _ = session.say("end")
+  expect session.say("new").starts_with("New game, with a secret seed.") and session.day() == 1
+}

@@ -1,0 +1,112 @@
+// What a player is shown while the game is on. Each function returns whole lines.
+import unicode
+import ./game { Game }
+import ./rules { Batch, Bay, all_bays, batch_of, bay_label, last_day, partner_of }
+import ./world { Drive }
+
+// B17-2 is the second drive of batch B that arrived on day 17. The first drives all show day 0.
+fn serial(drive: Drive) -> Text {
+  "{drive.batch.letter}{max(drive.arrives_on, 0)}-{drive.number}"
+}
+
+fn describe(game: Game, bay: Bay) -> Text { "{bay_label(bay)} ({serial(game.bays[bay])})" }
+
+pub fn prompt(game: Game) -> Text {
+  spares = Batch.all.map(batch => "{batch.letter}:{game.spares(batch)}").join(" ")
+  "[day {game.day} of {last_day} | spares {spares}]\n"
+}
+
+// What happened this morning, which is empty on a quiet day. Call it before the player acts.
+pub fn news(game: Game) -> Text {
+  var text = ""
+  for batch in Batch.all {
+    count = game.stock.count(drive => drive.batch == batch and drive.arrives_on == game.day)
+    if count > 0 { text.add("Delivered: {count} of batch {batch.letter}.\n") }
+  }
+
+  for dead in game.dead_spares {
+    if dead.day != game.day { continue }
+    text.add("Spare {serial(dead.drive)} died on the shelf at age {dead.drive.age(dead.day)}.\n")
+  }
+
+  for bay in all_bays {
+    drive = game.bays[bay]
+    subject = "bay {describe(game, bay)} at age {drive.age(game.day)}"
+    match game.health(drive) {
+      :failed(day) if day == game.day => text.add("FAILED: {subject}.\n")
+      :warning(day) if day == game.day => text.add("WARNING: {subject}.\n")
+      :failed(_) | :warning(_) | :healthy => {}
+    }
+
+    if game.lost_data_today(bay) {
+      text.add("DATA LOST: its mirror partner, bay {bay_label(partner_of(bay))}, was down.\n")
+    }
+  }
+
+  text
+}
+
+// What needs the player's attention now.
+pub fn status(game: Game) -> Text {
+  down = all_bays.filter(bay => game.is_down(bay)).map(bay => describe(game, bay))
+  warned = all_bays.filter_map(bay => {
+    :warning(since) = game.health(game.bays[bay]) else return none
+    "{describe(game, bay)} since day {since}"
+  })
+
+  oldest = Batch.all.filter_map(batch => {
+    working = all_bays.filter(bay => batch_of(bay) == batch and not game.is_down(bay))
+    bay = try working.max_by(bay => game.bays[bay].age(game.day))
+    "{batch.letter} in {bay_label(bay)} at age {game.bays[bay].age(game.day)}"
+  })
+
+  list("Down", down) + list("Warnings", warned) + list("Oldest", oldest) + on_order(game)
+}
+
+fn on_order(game: Game) -> Text {
+  var deliveries = List<Text>()
+  for day in game.day + 1..=last_day {
+    for batch in Batch.all {
+      count = game.stock.count(drive => drive.batch == batch and drive.arrives_on == day)
+      if count > 0 { deliveries.push("{count} {batch.letter} on day {day}") }
+    }
+  }
+
+  list("On order", deliveries)
+}
+
+// Each row is one mirror.
+pub fn racks(game: Game) -> Text {
+  var rows: List<List<Text>> = [
+    ["bay", "drive", "age", "health", "|", "bay", "drive", "age", "health"],
+  ]
+  for bay in all_bays {
+    if bay < partner_of(bay) {
+      rows.push(cells(game, bay) + ["|"] + cells(game, partner_of(bay)))
+    }
+  }
+
+  shelf = game.stock.filter(drive => game.is_on_shelf(drive)).map(drive => {
+    warning = if game.health(drive) is :warning(_) { " with a warning" } else { "" }
+    "{serial(drive)} at age {drive.age(game.day)}{warning}"
+  })
+
+  unicode.format_table(rows, [:left, :left, :right, :left, :left, :left, :left, :right])
+    + list("Spares", shelf)
+    + on_order(game)
+}
+
+fn cells(game: Game, bay: Bay) -> List<Text> {
+  drive = game.bays[bay]
+  (age, health) = match game.health(drive) {
+    :healthy => (drive.age(game.day), "ok")
+    :warning(since) => (drive.age(game.day), "WARNING day {since}")
+    :failed(on) => (on - drive.arrives_on, "FAILED day {on}")
+  }
+
+  ["{bay_label(bay)}", serial(drive), "{age}", health]
+}
+
+fn list(title: Str, items: [Text]) -> Text {
+  if items.is_empty() { "" } else { "{title}: {items.join(", ")}.\n" }
+}
