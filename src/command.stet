@@ -1,11 +1,19 @@
 // What a player can type.
-import ./rules { last_day }
+import ./game { Quantity }
+import ./rules { Batch, Bay, all_bays, bay_label, last_day, max_stock }
 import ./world { Seed }
 
 pub type Command = nothing | help | quit | new(Seed?) | play(Move)
 
 // The commands that need a game.
-pub type Move = status | racks | wait(Days) | end
+pub type Move =
+  | status
+  | racks
+  | history
+  | order(Batch, Quantity)
+  | swap(List<Bay>)
+  | wait(Days)
+  | end
 
 pub type Days = Int where 1 <= it <= last_day
 
@@ -13,7 +21,9 @@ pub type Days = Int where 1 <= it <= last_day
 pub data BadCommand { advice: Text }
 
 pub fn parse(line: Str) -> Command fails BadCommand {
-  match line.lower_ascii().words().list() {
+  lowered = line.lower_ascii()
+  words = lowered.words().list()
+  match words {
     [] => :nothing
     ["help"] => :help
     ["quit"] => :quit
@@ -21,6 +31,13 @@ pub fn parse(line: Str) -> Command fails BadCommand {
     ["new", seed] => :new(parse_number("A seed", seed, 0, Int.max_value()))
     ["status"] => :play(:status)
     ["racks"] => :play(:racks)
+    ["history"] => :play(:history)
+    ["order", batch] => :play(:order(parse_batch(batch), 1))
+    ["order", batch, count] =>
+      :play(:order(parse_batch(batch), parse_number("The number of drives", count, 1, max_stock)))
+    ["order", ..] => fail BadCommand { advice: "Name a batch and a number, as in: order A 2" }
+    ["swap"] => fail BadCommand { advice: "Name the bays, as in: swap 101 203" }
+    ["swap", ..] => :play(:swap(parse_bays(words[1..])))
     ["wait"] => :play(:wait(1))
     ["wait", days] => :play(:wait(parse_number("The number of days", days, 1, last_day)))
     ["end"] => :play(:end)
@@ -33,4 +50,20 @@ fn parse_number(subject: Str, word: Str, low: Int, high: Int) -> Int fails BadCo
 
   if word.to_int() is some(number) and low <= number <= high { return number }
   fail BadCommand { advice: "{subject} has to be a whole number from {low} to {high}." }
+}
+
+fn parse_batch(word: Str) -> Batch fails BadCommand {
+  Batch.from_name(word) else fail BadCommand { advice: "A batch is A, B or C, as in: order A 2" }
+}
+
+// A bay that's named twice is only swapped once, so that a slip doesn't throw away a new drive.
+fn parse_bays(words: [Str]) -> List<Bay> fails BadCommand {
+  var bays = List<Bay>()
+  for word in words {
+    bay = all_bays.first_where(bay => word.to_int() == bay_label(bay))
+      else fail BadCommand { advice: "A bay is a number in the racks table, such as 101 or 308." }
+    bays.push_unique(bay)
+  }
+
+  bays
 }

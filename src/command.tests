@@ -9,3 +9,27 @@ test "a number that's out of range, or an extra word, is refused" {
     each("new -1", "new 9223372036854775808", "new x", "wait 0", "wait 121", "wait 1.5", "end 1")
   expect parse(line) fails BadCommand { .. }
 }
+
+test "orders and swaps name batches and bays" {
+  expect parse("order b") == :play(:order(:b, 1))
+  expect parse("ORDER C 99") == :play(:order(:c, 99))
+  expect parse("swap 308 101 201 101") == :play(:swap([23, 0, 8]))
+}
+
+test "a bad batch, quantity or bay refuses the whole line" {
+  line = each(
+    "order",
+    "order d",
+    "order 2 a",
+    "order a 0",
+    "order a -1",
+    "order a 100",
+    "order a 1 b",
+    "swap",
+    "swap 100",
+    "swap 109",
+    "swap 401",
+    "swap 101 x",
+  )
+  expect parse(line) fails BadCommand { .. }
+}

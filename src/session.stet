@@ -1,7 +1,7 @@
 // One player's side of the conversation: it turns each line into a reply.
 import ./command { Days, Move }
-import ./game { Game }
-import ./rules { last_day }
+import ./game { Game, Quantity }
+import ./rules { Batch, Bay, batch_of, bay_label, last_day, max_stock }
 import ./view
 import ./world { Seed }
 
@@ -17,7 +17,8 @@ pub fn Session.answer(edit self, line: Str) -> Reply {
   typed = command.parse(line) catch e { return @refuse(e.advice) }
   lines = match typed {
     :nothing => ""
-    :help => "Commands: new [SEED], status, racks, wait [DAYS], end, help, quit\n"
+    :help =>
+      "Commands: new [SEED], status, racks, history, order, swap, wait [DAYS], end, help, quit\n"
     :quit => return Reply { text: "Goodbye.\n", is_last: true }
     :new(seed) => @start(seed)
     :play(move) => @play(move)
@@ -53,9 +54,33 @@ fn Session.play(edit self, move: Move) -> Text {
   match move {
     :status => view.status(game)
     :racks => view.racks(game)
+    :history => view.history(game)
+    :order(batch, quantity) => order(edit game, batch, quantity)
+    :swap(bays) => bays.map(bay => swap_bay(edit game, bay)).join("")
     :wait(days) if game.day < last_day => wait(edit game, days)
     :wait(_) | :end => @finish()
   }
+}
+
+fn order(edit game: Game, batch: Batch, quantity: Quantity) -> Text {
+  arrival = game.order(batch, quantity) catch e {
+    return refusal(match e {
+      :too_late =>
+        "Batch {batch.letter} takes {batch.lead_days} days, and the game ends before then."
+      :no_room => "You can have at most {max_stock} spares of a batch, counting those on order."
+    })
+  }
+
+  "Ordered {quantity} of batch {batch.letter}, to arrive on day {arrival}.\n"
+}
+
+fn swap_bay(edit game: Game, bay: Bay) -> Text {
+  removed = game.bays[bay]
+  game.swap(bay) catch _ {
+    return refusal("There's no spare of batch {batch_of(bay).letter} for bay {bay_label(bay)}.")
+  }
+
+  view.swapped(game, bay, removed)
 }
 
 // Stops early at any news, and at the last day, so that the player always gets to act on it.

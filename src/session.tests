@@ -68,3 +68,42 @@ test "a move needs a game, and a game isn't lost to a stray new" {
   _ = session.say("end")
   expect session.say("new").starts_with("New game, with a secret seed.") and session.day() == 1
 }
+
+test "an order shows as on order, and is delivered on the day that it says" {
+  var session = playing(42)
+  expect session.say("order c 2")
+    == "Ordered 2 of batch C, to arrive on day 9.\n[day 1 of 120 | spares A:1 B:1 C:1]\n"
+  eve = session.say("wait 7")
+  expect eve.ends_with("On order: 2 C on day 9.\n[day 8 of 120 | spares A:1 B:1 C:1]\n")
+  morning = session.say("wait 7")
+  expect morning.starts_with("Day 9.\nDelivered: 2 of batch C.\n") and morning.ends_with("C:3]\n")
+
+  expect session.say("order c 97").starts_with("Sorry: You can have at most 99 spares")
+  _ = session.wait_until(113)
+  expect session.say("order c").starts_with("Sorry: Batch C takes 8 days")
+}
+
+test "each bay of a swap gets a spare or a refusal, and history has the ages" {
+  var session = playing(42)
+  _ = session.wait_until(12)
+  expect session.say("swap 306 101 105") == """
+    Bay 306: pulled failed A0-22, fitted A1-1 at age 11.
+    Sorry: There's no spare of batch A for bay 101.
+    Bay 105: pulled working B0-5, fitted B1-1 at age 11.
+    [day 12 of 120 | spares A:0 B:0 C:1]
+
+    """
+
+  // This is the drive that dies on the shelf on day 15 if it isn't fitted.
+  expect session.say("wait 30").starts_with("Day 15.\nFAILED: bay 306 (A1-1) at age 14.\n")
+  expect session.say("history").starts_with("""
+    Batch A, by age in days
+      failed: 12 14
+      swapped early: none
+      still working: 17 17 19 26 27 28 44
+    Batch B, by age in days
+      failed: none
+      swapped early: 35
+      still working: 14 19 21 21 25 28 28 30
+    """)
+}

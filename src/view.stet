@@ -1,6 +1,6 @@
 // What a player is shown while the game is on. Each function returns whole lines.
 import unicode
-import ./game { Game }
+import ./game { Game, Retired }
 import ./rules { Batch, Bay, all_bays, batch_of, bay_label, last_day, partner_of }
 import ./world { Drive }
 
@@ -10,6 +10,11 @@ fn serial(drive: Drive) -> Text {
 }
 
 fn describe(game: Game, bay: Bay) -> Text { "{bay_label(bay)} ({serial(game.bays[bay])})" }
+
+fn spare(game: Game, drive: Drive) -> Text {
+  warning = if game.health(drive) is :warning(_) { " with a warning" } else { "" }
+  "{serial(drive)} at age {drive.age(game.day)}{warning}"
+}
 
 pub fn prompt(game: Game) -> Text {
   spares = Batch.all.map(batch => "{batch.letter}:{game.spares(batch)}").join(" ")
@@ -86,10 +91,7 @@ pub fn racks(game: Game) -> Text {
     }
   }
 
-  shelf = game.stock.filter(drive => game.is_on_shelf(drive)).map(drive => {
-    warning = if game.health(drive) is :warning(_) { " with a warning" } else { "" }
-    "{serial(drive)} at age {drive.age(game.day)}{warning}"
-  })
+  shelf = game.stock.filter(drive => game.is_on_shelf(drive)).map(drive => spare(game, drive))
 
   unicode.format_table(rows, [:left, :left, :right, :left, :left, :left, :left, :right])
     + list("Spares", shelf)
@@ -105,6 +107,39 @@ fn cells(game: Game, bay: Bay) -> List<Text> {
   }
 
   ["{bay_label(bay)}", serial(drive), "{age}", health]
+}
+
+pub fn swapped(game: Game, bay: Bay, removed: Drive) -> Text {
+  state = if game.health(removed) is :failed(_) { "failed" } else { "working" }
+  "Bay {bay_label(bay)}: pulled {state} {serial(removed)}, fitted {spare(game, game.bays[bay])}.\n"
+}
+
+// The evidence so far about each batch's curve, which includes the drives that haven't failed.
+pub fn history(game: Game) -> Text {
+  failed = game.failures + game.dead_spares
+  working = (game.bays + game.stock).filter(drive => {
+    drive.arrives_on <= game.day and game.health(drive) is not :failed(_)
+  })
+
+  var text = ""
+  for batch in Batch.all {
+    current_ages = working.filter(drive => drive.batch == batch).map(drive => drive.age(game.day))
+    text.add("Batch {batch.letter}, by age in days\n")
+    text.add(ages("failed", final_ages(failed, batch)))
+    text.add(ages("swapped early", final_ages(game.early_swaps, batch)))
+    text.add(ages("still working", current_ages))
+  }
+
+  text
+}
+
+fn final_ages(drives: [Retired], batch: Batch) -> List<Int> {
+  drives.filter(each => each.drive.batch == batch).map(each => each.drive.age(each.day))
+}
+
+fn ages(title: Str, days: [Int]) -> Text {
+  shown = if days.is_empty() { "none" } else { days.sorted().map(age => "{age}").join(" ") }
+  "  {title}: {shown}\n"
 }
 
 fn list(title: Str, items: [Text]) -> Text {
