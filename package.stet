@@ -6,3 +6,8 @@ limits src/main.stet
 
   // A game's secrets leave it only through Game.finish.
   only src/game may use src/world.World.unseal, src/world.World.failure_day, src/world.World.health
+  only src/session, src/policy may use src/game.Game.finish, src/game.Game.new
+  only src/game may use src/world.World.new
+
+  // The log is written by code that can't look into a session.
+  only src/main, src/server may use Log, Console

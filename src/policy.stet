@@ -9,7 +9,7 @@ import ./world { Curve, Drive, Truth, max_starting_age }
 // `reserve` is how many spares it keeps for failures, beyond those for its planned swaps.
 pub data Plan { swap_age: Int?, reserve: Int } where 0 <= reserve <= 8
 
-// No drive gets older than this in a game.
+// No drive gets this old in a game.
 const oldest_age = last_day + max_starting_age
 
 // No curve leaves one drive in a million million alive at this age.
@@ -38,7 +38,7 @@ fn best_rates(curve: Curve) -> Rates {
   mean_life = survival.sum()
   var best = Rates.of(none, surviving: 0.0, days_used: mean_life, days_wasted: 0.0)
   var days_used = 0.0
-  for age in 1..oldest_age {
+  for age in 1..ages_counted {
     days_used += survival[age - 1]
     rates = Rates.of(age, survival[age], days_used, mean_life - days_used)
     if rates.cost_per_day < best.cost_per_day { best = rates }
@@ -55,7 +55,10 @@ pub fn best_plan(batch: Batch, curve: Curve) -> Plan {
   // standard deviation more.
   failures = best.failures_per_day * F64(bays) * F64(batch.lead_days)
   reserve = (failures + failures.sqrt()).round().to_int(0, 8) else panic("no curve needs more")
-  Plan { swap_age: best.swap_age, reserve }
+
+  // An age that no drive reaches in a game is the same as never.
+  swap_age: Int? = if best.swap_age is some(age) and age < oldest_age { age } else { none }
+  Plan { swap_age, reserve }
 }
 
 pub fn best_plans(truth: Truth) -> List<Plan> {

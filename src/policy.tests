@@ -7,6 +7,7 @@ fn best_age(shape_tenths: Int, scale_days: Int) -> Int? {
 // These were worked out separately, by adding up the cost and the chance of each possible life.
 test "the best age for some known curves" {
   expect best_age(12, 94) is none
+  expect best_age(16, 102) is none  // Its best age is past the end of any game.
   expect best_age(16, 51) == 55
   expect best_age(25, 110) == 94
   expect best_age(33, 51) == 33

@@ -1,13 +1,14 @@
 // One player's side of the conversation: it turns each line into a reply.
 import ./command { Days, Move }
 import ./game { Game, Quantity }
+import ./report
 import ./rules { Batch, Bay, batch_of, bay_label, last_day, max_stock }
 import ./view
 import ./world { Seed }
 
 pub data Reply { text: Text, is_last: Bool = false }
 
-pub type Session { game: Game? }
+pub type Session { game: Game?, was_seed_chosen: Bool = false }
 
 pub fn Session.new() -> Session { Session { game: none } }
 
@@ -46,6 +47,7 @@ fn Session.start(edit self, chosen_seed: Seed?) -> Text {
   heading = if chosen_seed is some(seed) { "seed {seed}" } else { "a secret seed" }
   text = "New game, with {heading}. Each row is a mirror.\n{view.racks(game)}"
   @game = take game
+  @was_seed_chosen = chosen_seed is not none
   text
 }
 
@@ -103,5 +105,5 @@ fn wait(edit game: Game, days: Days) -> Text {
 
 fn Session.finish(edit self) -> Text {
   game = @game.take() else panic("only a game can be finished")
-  "Game over on day {game.finish().day}.\n"
+  report.render(game.finish(), @was_seed_chosen)
 }

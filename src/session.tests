@@ -107,3 +107,17 @@ test "each bay of a swap gets a spare or a refusal, and history has the ages" {
       still working: 14 19 21 21 25 28 28 30
     """)
 }
+
+test "a secret seed is revealed at the end, and replays the same game" {
+  var first = Session.new()
+  Random.below.answer_next(8_123_456_789_012)
+  opening = first.say("new")
+  days = first.wait_until(last_day)
+  expect not (opening + days).contains("8123456789012")
+  ending = first.say("end")
+  expect ending.contains("The seed was 8123456789012, which was secret.")
+
+  var second = playing(8_123_456_789_012)
+  expect second.wait_until(last_day) == days
+  expect second.say("end") == ending.replace("which was secret", "which you chose")
+}

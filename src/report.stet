@@ -1,0 +1,63 @@
+// What a player is shown when the game is over.
+import unicode
+import ./game { Ending }
+import ./policy { Plan }
+import ./rules { Batch, Charge, last_day }
+import ./tally { Tally }
+import ./world { Truth }
+
+pub fn render(ending: Ending, was_seed_chosen: Bool) -> Text {
+  plans = policy.best_plans(ending.truth)
+  par = policy.play(ending.truth, plans, ending.day)
+  origin = if was_seed_chosen { "which you chose" } else { "which was secret" }
+  """
+    Game over on day {ending.day} of {last_day}. The seed was {ending.truth.seed}, {origin}.
+
+    The true Weibull curves, and the best fixed age to swap each batch, in days:
+    {curves(ending.truth, plans)}
+    Your costs, and those of a policy that swapped at those ages over the same days:
+    {costs(ending.tally, par)}
+    Score: {score(ending.tally, par)}. Par is the policy's total, and lower is better.
+    Type new {ending.truth.seed} to play this fleet again.
+
+    """
+}
+
+fn curves(truth: Truth, plans: [Plan]) -> Text {
+  var rows: List<List<Text>> = [["batch", "shape", "scale", "swap at"]]
+  for batch in Batch.all {
+    curve = truth.curves[Int(batch)]
+    age = if plans[Int(batch)].swap_age is some(days) { "{days}" } else { "never" }
+    rows.push([batch.letter, curve.shape().to_fixed(1), "{curve.scale_days}", age])
+  }
+
+  unicode.format_table(rows, [:left, :right, :right, :right])
+}
+
+fn costs(player: Tally, par: Tally) -> Text {
+  var rows: List<List<Text>> = [["", "price", "you", "cost", "policy", "cost"]]
+  for charge in Charge.all {
+    rows.push([
+      charge.title,
+      "{charge.price}",
+      "{player.count(charge)}",
+      "{player.cost(charge)}",
+      "{par.count(charge)}",
+      "{par.cost(charge)}",
+    ])
+  }
+
+  rows.push(["total", "", "", "{player.total_cost()}", "", "{par.total_cost()}"])
+  unicode.format_table(rows, [:left, :right, :right, :right, :right, :right])
+}
+
+fn score(player: Tally, par: Tally) -> Text {
+  over = player.total_cost() - par.total_cost()
+  if over > 0 {
+    "{over} over par"
+  } else if over < 0 {
+    "{-over} under par"
+  } else {
+    "level with par"
+  }
+}

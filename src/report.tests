@@ -1,0 +1,52 @@
+import ./world { World }
+
+fn ending(day: Int, tally: Tally) -> Ending { Ending { truth: World.new(42).unseal(), day, tally } }
+
+const idle = Tally {
+  drives_bought: 0,
+  early_swaps: 0,
+  wasted_days: 0,
+  failures: 0,
+  down_days: 0,
+  data_losses: 0,
+}
+
+test "the report reveals the curves, and sets the player's costs beside the policy's" {
+  tally = Tally {
+    ..idle,
+    drives_bought: 2,
+    early_swaps: 2,
+    wasted_days: 57,
+    failures: 3,
+    down_days: 8,
+  }
+
+  expect render(ending(21, tally), was_seed_chosen: true) == """
+    Game over on day 21 of 120. The seed was 42, which you chose.
+
+    The true Weibull curves, and the best fixed age to swap each batch, in days:
+    batch  shape  scale  swap at
+    A        1.2     59    never
+    B        3.1     80       58
+    C        7.1    106       81
+
+    Your costs, and those of a policy that swapped at those ages over the same days:
+                       price  you  cost  policy  cost
+    drives bought         20    2    40       3    60
+    early swaps           10    2    20       0     0
+    drive-days wasted      1   57    57       0     0
+    failures             150    3   450       3   450
+    bay-days down         10    8    80       0     0
+    data losses          500    0     0       0     0
+    total                           647           510
+
+    Score: 137 over par. Par is the policy's total, and lower is better.
+    Type new 42 to play this fleet again.
+
+    """
+}
+
+test "a score can be under par, or level with it when nothing was spent" {
+  expect render(ending(21, idle), was_seed_chosen: true).contains("Score: 510 under par.")
+  expect score(idle, idle) == "level with par"
+}
