@@ -1,6 +1,7 @@
 // One player's side of the conversation: it turns each line into a reply.
 import ./command { Days, Move }
 import ./game { Game, Quantity }
+import ./help
 import ./report
 import ./rules { Batch, Bay, batch_of, bay_label, last_day, max_stock }
 import ./view
@@ -12,14 +13,13 @@ pub type Session { game: Game?, was_seed_chosen: Bool = false }
 
 pub fn Session.new() -> Session { Session { game: none } }
 
-pub fn greeting() -> Reply { Session.new().reply("Guess the Failing Drives\n") }
+pub fn greeting() -> Reply { Session.new().reply(help.welcome) }
 
 pub fn Session.answer(edit self, line: Str) -> Reply {
   typed = command.parse(line) catch e { return @refuse(e.advice) }
   lines = match typed {
     :nothing => ""
-    :help =>
-      "Commands: new [SEED], status, racks, history, order, swap, wait [DAYS], end, help, quit\n"
+    :help => help.instructions()
     :quit => return Reply { text: "Goodbye.\n", is_last: true }
     :new(seed) => @start(seed)
     :play(move) => @play(move)
