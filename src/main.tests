@@ -1,4 +1,5 @@
 // These tests run the real main on a simulated network and clock.
+import tasks
 import server/scenarios { checkpoint, send_sigterm, wait, write_bytes }
 
 const no_game = "[no game | type new or help]\n"
@@ -74,5 +75,62 @@ test "a shutdown tells the players, and ends cleanly" with scenarios {
     send_sigterm()
     expect since.exit_codes() == [0]
     expect send("ann", "") == "The server is shutting down.\n"
+  })
+}
+
+// Starts seed 42, and plays a few weeks in which the player orders and swaps as told.
+fn play(player: Str, order: Str, bay: Int) -> Text {
+  join(player)
+  commands = ["new 42", "order {order}", "wait 30", "wait 30", "swap {bay}", "wait 30", "end"]
+  commands.map(command => send(player, "{command}\n")).join("")
+}
+
+test "players who share a seed and play at once get what each would get alone" with scenarios {
+  moves = [("a 1", 101), ("b 3", 102), ("c 9", 103)]
+  with_server(() => {
+    alone = List.filled_by(3, i => play("alone-{i}", moves[i].0, moves[i].1))
+    expect Set.of(alone).size == 3 and alone.all(replies => replies.contains("Score: "))
+
+    together = simulate(only: [], () => {
+      tasks.map_index(3, i => play("together-{i}", moves[i].0, moves[i].1))
+    })
+
+    expect together == alone
+  })
+}
+
+fn count_decimals(text: Str) -> Int {
+  text.split('.').list()[1..].count(rest => rest.get(0) is some('0'..='9'))
+}
+
+test "no curve or secret seed is sent before the end, or ever logged" with scenarios {
+  with_server(() => {
+    wait(5s)  // Players 1 and 2 are the test's own checks that the server is up.
+    since = checkpoint()
+    join("ann")
+    round = "status\nracks\nhistory\norder a\nswap 101 102 103\nwait 9\nnew\nhelp\n"
+    during = send("ann", "new\n" + round.repeat(12))
+    ending = send("ann", "end\nquit\n")
+
+    seed = ending.cut_text("The seed was ").1?.cut(',').0 else panic("the seed is revealed")
+    expect not during.contains(seed)
+
+    // A shape is the only number that's written with a decimal point.
+    expect count_decimals(ending) == 3
+    expect count_decimals(during) == 0
+
+    wait(5s)
+    expect since.log_lines() == ["player 3 joined", "player 3 left (closed)"]
+  })
+}
+
+test "a player who drops out in the middle of a line leaves the others playing" with scenarios {
+  with_server(() => {
+    join("ann")
+    join("bo")
+    _ = send("ann", "new 42\n")
+    _ = send("bo", "new 42\nwait 30\nswap 3")
+    scenarios.close("bo")
+    expect send("ann", "wait\n").starts_with("Day 2.\n")
   })
 }
