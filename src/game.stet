@@ -111,7 +111,7 @@ pub fn Game.order(edit self, batch: Batch, quantity: Quantity) -> Day fails Orde
   // Numbering goes on from today's earlier orders, so splitting an order gets the same drives.
   earlier = @stock.count(drive => drive.batch == batch and drive.arrives_on == arrives_on)
   @stock.extend(List.filled_by(quantity, i => Drive { batch, arrives_on, number: earlier + i + 1 }))
-  @drives_bought += quantity
+  @drives_bought = @drives_bought.checked_add(quantity) else panic("each day's orders are limited")
   arrives_on
 }
 

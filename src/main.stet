@@ -2,6 +2,9 @@
 //
 // Serves Guess the Failing Drives to players with plain line clients.
 
+// All players share this process, so no line that one of them sends may trip a guard.
+must only panic explicitly
+
 import cli
 import net
 import sockets

@@ -62,11 +62,15 @@ pub fn best_plan(batch: Batch, curve: Curve) -> Plan {
 }
 
 pub fn best_plans(truth: Truth) -> List<Plan> {
+  claim result.size == Batch.all.size
+
   Batch.all.map(batch => best_plan(batch, truth.curves[Int(batch)]))
 }
 
 // Plays the seed by these plans, one for each batch, and ends at the close of `final_day`.
 pub fn play(truth: Truth, plans: [Plan], final_day: Day) -> Tally {
+  require plans.size == Batch.all.size
+
   var game = Game.new(truth.seed)
   loop {
     for batch in Batch.all { plans[Int(batch)].take_turn(edit game, batch) }
@@ -92,6 +96,6 @@ fn Plan.take_turn(self, edit game: Game, batch: Batch) {
   }
 }
 
-fn Plan.is_due(self, drive: Drive, day: Int) -> Bool {
+fn Plan.is_due(self, drive: Drive, day: Size) -> Bool {
   @swap_age is some(age) and day - drive.arrives_on >= age
 }

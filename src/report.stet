@@ -24,6 +24,8 @@ pub fn render(ending: Ending, was_seed_chosen: Bool) -> Text {
 }
 
 fn curves(truth: Truth, plans: [Plan]) -> Text {
+  require plans.size == Batch.all.size
+
   var rows: List<List<Text>> = [["batch", "shape", "scale", "swap at"]]
   for batch in Batch.all {
     curve = truth.curves[Int(batch)]

@@ -91,6 +91,7 @@ pub fn World.health(self, drive: Drive, day: Day) -> Health {
 pub fn World.failure_day(self, drive: Drive) -> Int {
   // No drive is dead on arrival, or on the first day.
   claim result > drive.arrives_on and result > 1
+  claim result <= drive.arrives_on + max_life
 
   @fate(drive).fails_on
 }
@@ -104,7 +105,7 @@ data Fate { fails_on: Int, warns_on: Int? }
 
 // The unluckiest draw is a hazard of 53 ln 2, which the flattest and longest curve reaches at 2,300
 // days.
-pub const max_life = 10_000
+const max_life = 10_000
 
 // Half of the drives warn shortly before they fail. Some others raise a false alarm, at an age that
 // has nothing to do with their failure, and the rest fail silently.
