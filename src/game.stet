@@ -36,6 +36,7 @@ pub unique type Game {
 
 pub fn Game.new(seed: Seed) -> Game {
   claim identical(result.world, World.new(seed))
+  claim result.early_swaps.is_empty() and result.failures.is_empty() and result.data_losses == 0
 
   world = World.new(seed)
   Game {
@@ -79,6 +80,7 @@ pub fn Game.is_on_shelf(self, drive: Drive) -> Bool {
 
 pub fn Game.spares(self, batch: Batch) -> Int {
   claim result >= 0
+  claim result == @stock.count(drive => drive.batch == batch and drive.arrives_on <= @day)
 
   @stock.count(drive => drive.batch == batch and @is_on_shelf(drive))
 }
@@ -130,6 +132,10 @@ pub fn Game.swap(edit self, bay: Bay) fails NoSpare {
     }
   }
 
+  claim if succeeds {
+    @spares(batch_of(bay)) == (old self).spares(batch_of(bay)) - 1
+  }
+
   claim if succeeds { @bays[bay].batch == batch_of(bay) and not @is_down(bay) }
   claim every other: Bay { other == bay or @bays[other] == (old @bays)[other] }
 
@@ -176,6 +182,8 @@ pub data Ending { truth: Truth, day: Day, tally: Tally }
 pub fn Game.finish(take self) -> Ending {
   claim result.tally.wasted_days
     == (old @early_swaps).sum(swap => (old @world).failure_day(swap.drive) - swap.day)
+  claim result.tally.failures == (old @failures).size
+  claim result.tally.data_losses == old @data_losses
 
   tally = Tally {
     drives_bought: @drives_bought,
