@@ -1,16 +1,79 @@
-// Plays against the built server, over real sockets.
+// Plays against the built server over real sockets: the largest game, a flood and a full house.
 import exec
 import net
 import settings
+import tasks
+
+const final_score = "\nScore: "
+
+fn check(condition: Bool, expectation: Str) {
+  if not condition { panic("expected that {expectation}") }
+}
 
 // Sends all the commands, closes its side as `nc -N` does, and returns all that comes back.
-fn converse(port: net.Port, commands: Str) -> Text {
-  connection = net.connect("127.0.0.1", port)
-  connection.add(commands)
-  Net.shutdown(connection)
+fn finish(connection: net.Conn, commands: Str) -> Text {
+  (_, replies) = tasks.all(
+    () => {
+      connection.add(commands)
+      Net.shutdown(connection)
+    },
+    () => read_to_end(connection),
+  )
+
+  replies
+}
+
+fn read_to_end(connection: net.Conn) -> Text {
   var received = List<u8>()
   while connection.next() is some(bytes) { received.extend(bytes) }
   received.utf8_lossy()
+}
+
+fn converse(port: net.Port, commands: Str) -> Text {
+  finish(net.connect("127.0.0.1", port), commands)
+}
+
+// Fills the stock whenever it can, and swaps every spare in on the day that it arrives.
+fn play_largest_game(port: net.Port) {
+  day = "swap 101 102 103\n".repeat(100) + "order a 99\norder b 99\norder c 99\nhistory\nwait\n"
+  replies = converse(port, "new 1\n" + day.repeat(120))
+  check(replies.count("Delivered: 99 of batch A") == 39, "batch A is delivered every three days")
+  check(replies.count("\n[") == 2 + 120 * day.count("\n"), "every line is answered")
+  check(replies.contains(final_score), "the largest game is scored")
+}
+
+// Scoring is the slowest command. If the flood's lines were answered first, they'd all be done by
+// the time that the other player got a reply.
+fn play_beside_a_flood(port: net.Port) {
+  flooder = net.connect("127.0.0.1", port)
+  flooder.add("new 1\nend\n".repeat(3000))
+  Net.shutdown(flooder)
+  _ = flooder.next()
+
+  (flood_done, player_done) = tasks.all(
+    () => {
+      check(read_to_end(flooder).count(final_score) > 2900, "the flood is answered")
+      Clock.monotonic()
+    },
+    () => {
+      check(converse(port, "new\nwait\nend").contains(final_score), "a newcomer can play")
+      Clock.monotonic()
+    },
+  )
+
+  check(player_done < flood_done, "a newcomer doesn't wait for the flood")
+}
+
+fn play_with_a_full_house(port: net.Port) {
+  var players = List<net.Conn>()
+  for _ in 0..1000 { players.push(net.connect("127.0.0.1", port)) }
+  for player in players { player.add("new 7\n") }
+  commands = "wait 120\n".repeat(120)
+  expected = finish(players[0], commands)
+  check(expected.contains(final_score), "a game that's left alone ends")
+  for player in players[1..] {
+    check(finish(player, commands) == expected, "a seed replays")
+  }
 }
 
 fn main() {
@@ -21,7 +84,9 @@ fn main() {
     exec.start(command, exec.Start { output: :pipe }) else panic("the server didn't start")
   if Exec.stream(server, :output)?.next() is none { panic("the server didn't start") }
 
-  if converse(port, "\n\nhelp").count("[no game") != 4 { panic("a line wasn't answered") }
-
-  if exec.stop(server, :term, 10s) is not :exited(0) { panic("the server didn't stop cleanly") }
+  check(converse(port, "\n\nhelp").count("[no game") == 4, "a last line needs no line ending")
+  play_largest_game(port)
+  play_beside_a_flood(port)
+  play_with_a_full_house(port)
+  check(exec.stop(server, :term, 10s) is :exited(0), "the server stops cleanly")
 }
