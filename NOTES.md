@@ -13,3 +13,19 @@
 5. My order arrives on exactly the day that I was told.
 6. I lose data when a drive fails while its mirror partner is down, and at no other time.
 7. Nothing that another player sends changes my game or stops it.
+
+## Other rules
+- A drive is known by its batch, the day that it arrives and its place in that delivery, as in B17-2. An order on another day gets other drives, so the policy shares only the first drives' luck with the player.
+- The drives in the racks on day 1 are 1 to 30 days old, and each batch starts with one free spare.
+- Deliveries and failures happen in the morning, before the player acts. A drive that's swapped the day before it would fail wastes one day, and days after the game's end count too.
+- A swap takes no time, and the mirror is whole at once. Replacing a failed drive costs nothing beyond the failure and the spare.
+- Partners that fail on the same day lose data once.
+- A spare that dies on the shelf costs only its purchase price.
+- A warning stays until its drive fails or is swapped. A true one comes up to 10 days ahead.
+- An order is refused if it would arrive after day 120, or take a batch past 99 spares on the shelf and on order.
+- A `swap` of several bays serves them in the order given, and refuses each one that's left without a spare.
+- A `wait` always stops on day 120, and the next one ends the game. A game that's ended early is scored against the policy over the same days.
+- The policy ignores warnings. It orders ahead for its planned swaps, and keeps a reserve for the failures that it expects during one lead time, plus one standard deviation.
+- Each game has one batch with a shape of 1.2 to 1.8, one of 2.5 to 4 and one of 5 to 8. The scales, of 45 to 60, 65 to 80 and 90 to 110 days, are dealt out separately.
+- Every reply but a goodbye ends with one line that starts with `[`. A line of more than 1,024 bytes, with its ending, is refused.
+- A game ends unscored with its connection, which is closed after two silent hours, or a minute of not taking replies. Beyond 1,000 players, a newcomer waits for a place.
