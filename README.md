@@ -28,7 +28,7 @@ There's no sign-in and no limit for each address, so serve it only on a network 
 - Waste is the sum of the days that each drive had left when it was swapped early, and a failed drive adds none.
 - A mirror loses data once on the day that its last working drive fails, and on no other day.
 - A drive's health never shows a failure or a warning before its day.
-- No index, sum or range in the program's own code can go out of bounds, except that five places stop it on a case that's believed impossible. Those are checked at run time.
+- No index, sum or range in the program's own code can go out of bounds. Six assumptions, such as the longest life that a draw can give, are checked at run time instead.
 
 The compiler keeps the seed and the curves sealed while a game is on. The only way to get them out of a game uses that game up.
 
