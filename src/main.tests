@@ -99,6 +99,23 @@ test "players who share a seed and play at once get what each would get alone" w
   })
 }
 
+test "players who take their only spare at the same moment each get their own" with scenarios {
+  with_server(() => {
+    replies = simulate(only: [], () => {
+      tasks.map_index(2, i => send("player-{i}", "new 42\nswap 101 104\n"))
+    })
+
+    for reply in replies {
+      expect reply.ends_with("""
+        Bay 101: pulled working A0-1, fitted A1-1 at age 0.
+        Sorry: There's no spare of batch A for bay 104.
+        [day 1 of 120 | spares A:0 B:1 C:1]
+
+        """)
+    }
+  })
+}
+
 fn count_decimals(text: Str) -> Int {
   text.split('.').list()[1..].count(rest => rest.get(0) is some('0'..='9'))
 }
