@@ -7,7 +7,14 @@ limits src/main.stet
   // A game's secrets leave it only through Game.finish.
   only src/game may use src/world.World.unseal, src/world.World.failure_day, src/world.World.health
   only src/session, src/policy may use src/game.Game.finish, src/game.Game.new
-  only src/game may use src/world.World.new
+  only src/session may use src/game.Game.with_secret_seed
+  only src/game may use src/world.World.new, src/world.World.with_secret_seed, src/world.World.first_drive
+
+  // Any other function of the world's could be a new way past the seal, so it has to be listed here.
+  only src/world may use src/world.stet except src/world.World.unseal, src/world.World.failure_day, src/world.World.health, src/world.World.new, src/world.World.with_secret_seed, src/world.World.first_drive, src/world.Drive.age, src/world.Curve.shape, src/world.Curve.cumulative_hazard
+
+  // No other module can repeat a world's draws from its seed.
+  only src/world may use random
 
   // The log is written by code that can't look into a session.
   only src/main, src/server may use Log, Console

@@ -36,9 +36,15 @@ pub unique type Game {
 
 pub fn Game.new(seed: Seed) -> Game {
   claim identical(result.world, World.new(seed))
+
+  Game.first_day_in(World.new(seed))
+}
+
+pub fn Game.with_secret_seed() -> Game { Game.first_day_in(World.with_secret_seed()) }
+
+fn Game.first_day_in(world: World) -> Game {
   claim result.early_swaps.is_empty() and result.failures.is_empty() and result.data_losses == 0
 
-  world = World.new(seed)
   Game {
     world,
     bays: all_bays.map(bay => world.first_drive(bay)),

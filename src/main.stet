@@ -8,7 +8,14 @@ must only panic explicitly
 import cli
 import net
 import sockets
+import ./game { Game }
 import ./server
+import ./session { Session }
+import ./world { World }
+
+// The curves get out only as a game ends, and `Session.answer` claims when that is.
+claim never uses World.unseal except [Game.finish]
+claim never uses World.new except [Session.answer]
 
 data Options is cli.Cli {
   listen: net.Address,  // where players connect

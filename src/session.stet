@@ -5,7 +5,7 @@ import ./help
 import ./report
 import ./rules { Batch, Bay, batch_of, bay_label, last_day, max_stock }
 import ./view
-import ./world { Seed }
+import ./world { Seed, World }
 
 pub data Reply { text: Text, is_last: Bool = false }
 
@@ -16,6 +16,16 @@ pub fn Session.new() -> Session { Session { game: none } }
 pub fn greeting() -> Reply { Session.new().reply(help.welcome) }
 
 pub fn Session.answer(edit self, line: Str) -> Reply {
+  spec was_playing = (old @game) is not none
+
+  // Only a reply that ends the player's game unseals a world, even a second one of the same seed.
+  claim if not was_playing or @game is not none { World.unseal never called }
+
+  // No other reply makes a second world either, which it could run ahead to see what will fail.
+  claim if @game is not none { World.new.calls.size == Int(not was_playing) }
+  claim if not was_playing and @game is none { World.new never called }
+  claim if not was_playing { Game.next_day never called }
+
   typed = command.parse(line) catch e { return @refuse(e.advice) }
   lines = match typed {
     :nothing => ""
@@ -43,7 +53,7 @@ fn Session.start(edit self, chosen_seed: Seed?) -> Text {
     return refusal("You're in a game. Type end to finish it first.")
   }
 
-  game = Game.new(chosen_seed else Random.below(Int.max_value()))
+  game = if chosen_seed is some(seed) { Game.new(seed) } else { Game.with_secret_seed() }
   heading = if chosen_seed is some(seed) { "seed {seed}" } else { "a secret seed" }
   text = "New game, with {heading}. Each row is a mirror.\n{view.racks(game)}"
   @game = take game

@@ -67,11 +67,20 @@ pub fn World.new(seed: Seed) -> World {
   World { truth: Hidden(Truth { seed, curves }) }
 }
 
+// The seed is drawn here, so that no other module ever holds it.
+pub fn World.with_secret_seed() -> World { World.new(Random.below(Int.max_value())) }
+
 // The drive that's in a bay on day 1. Its age doesn't depend on the curves, so it's no clue to
 // them.
 pub fn World.first_drive(self, bay: Bay) -> Drive {
   var rng = random.stream(reveal @truth.seed, starting_age_stream(bay))
   Drive { batch: rules.batch_of(bay), arrives_on: -rng.below(max_starting_age), number: bay + 1 }
+}
+
+pub proof fn first_drives_ignore_the_curves(a: World, b: World, bay: Bay) {
+  require a.unseal().seed == b.unseal().seed
+
+  claim a.first_drive(bay) == b.first_drive(bay)
 }
 
 pub fn World.health(self, drive: Drive, day: Day) -> Health {
