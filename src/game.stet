@@ -52,11 +52,21 @@ fn Game.first_day_in(world: World) -> Game {
   }
 }
 
-pub fn Game.health(self, drive: Drive) -> Health { @world.health(drive, @day) }
+pub fn Game.health(self, drive: Drive) -> Health {
+  // A drive that was pulled, or made up, would be a free sample of its curve.
+  proved require @bays.has(drive) or @stock.has(drive)
+  claim result == @world.health(drive, @day)
+
+  @world.health(drive, @day)
+}
 
 fn Game.failure_day(self, bay: Bay) -> Int { @world.failure_day(@bays[bay]) }
 
-pub fn Game.is_down(self, bay: Bay) -> Bool { @failure_day(bay) <= @day }
+pub fn Game.is_down(self, bay: Bay) -> Bool {
+  claim result == (@health(@bays[bay]) is :failed(_))
+
+  @failure_day(bay) <= @day
+}
 
 fn Game.bays_down(self) -> Int { all_bays.count(bay => @is_down(bay)) }
 
@@ -67,7 +77,14 @@ fn Game.loses_data_on(self, bay: Bay, day: Day) -> Bool {
   @failure_day(bay) == day and (@failure_day(partner), partner) < (day, bay)
 }
 
-pub fn Game.lost_data_today(self, bay: Bay) -> Bool { @loses_data_on(bay, @day) }
+pub fn Game.lost_data_today(self, bay: Bay) -> Bool {
+  claim result
+    == (@health(@bays[bay]) == :failed(@day)
+      and @health(@bays[partner_of(bay)]) is :failed(on)
+      and (on < @day or partner_of(bay) < bay))
+
+  @loses_data_on(bay, @day)
+}
 
 // A mirror loses data once on the day that it loses its last working drive, and on no other day.
 pub fn data_is_lost_with_the_last_copy(game: Game, bay: Bay, day: Day) -> Bool {
@@ -142,6 +159,12 @@ pub fn Game.swap(edit self, bay: Bay) fails NoSpare {
     @spares(batch_of(bay)) == (old self).spares(batch_of(bay)) - 1
   }
 
+  // It's the first on the shelf, and not one that's picked for its future.
+  claim if succeeds {
+    (old @stock).first_where(drive => drive.batch == batch_of(bay) and drive.arrives_on <= @day)
+      == @bays[bay]
+  }
+
   claim if succeeds { @bays[bay].batch == batch_of(bay) and not @is_down(bay) }
   claim every other: Bay { other == bay or @bays[other] == (old @bays)[other] }
 
@@ -165,8 +188,30 @@ pub fn Game.next_day(edit self) {
   claim @stock == (old @stock).filter(drive => @day < @world.failure_day(drive))
   claim @failures.size
     == (old @failures).size + @bays.count(drive => @world.failure_day(drive) == @day)
+  claim @failures
+    == old @failures
+      + @bays
+        .filter(drive => @world.failure_day(drive) == @day)
+        .map(drive => Retired { drive, day: @day })
+  claim @dead_spares
+    == old @dead_spares
+      + (old @stock)
+        .filter(drive => @world.failure_day(drive) <= @day)
+        .map(drive => Retired { drive, day: @day })
+  claim @down_days == old @down_days + all_bays.count(bay => (old self).is_down(bay))
   claim @data_losses
     == old @data_losses + all_bays.count(bay => (old self).loses_data_on(bay, @day))
+
+  // Nothing else is recorded, so nothing of a later day can be.
+  claim identical(self, Game {
+    ..old self,
+    day: @day,
+    stock: @stock,
+    failures: @failures,
+    dead_spares: @dead_spares,
+    data_losses: @data_losses,
+    down_days: @down_days,
+  })
 
   tomorrow = @day + 1
   bays_down = @bays_down()

@@ -17,6 +17,16 @@ import ./world { World }
 claim never uses World.unseal except [Game.finish]
 claim never uses World.new except [Session.answer]
 
+// Until then, only these can learn a drive's fate, and each claims that it keeps to the past.
+claim never uses World.fate except [
+  Game.health,
+  Game.is_down,
+  Game.lost_data_today,
+  Game.swap,
+  Game.next_day,
+  Game.finish,
+]
+
 data Options is cli.Cli {
   listen: net.Address,  // where players connect
 }

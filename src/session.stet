@@ -88,11 +88,12 @@ fn order(edit game: Game, batch: Batch, quantity: Quantity) -> Text {
 
 fn swap_bay(edit game: Game, bay: Bay) -> Text {
   removed = game.bays[bay]
+  had_failed = game.is_down(bay)
   game.swap(bay) catch _ {
     return refusal("There's no spare of batch {batch_of(bay).letter} for bay {bay_label(bay)}.")
   }
 
-  view.swapped(game, bay, removed)
+  view.swapped(game, bay, removed, had_failed)
 }
 
 // Stops early at any news, and at the last day, so that the player always gets to act on it.

@@ -12,6 +12,8 @@ fn serial(drive: Drive) -> Text {
 fn describe(game: Game, bay: Bay) -> Text { "{bay_label(bay)} ({serial(game.bays[bay])})" }
 
 fn spare(game: Game, drive: Drive) -> Text {
+  proved require game.bays.has(drive) or game.stock.has(drive)
+
   warning = if game.health(drive) is :warning(_) { " with a warning" } else { "" }
   "{serial(drive)} at age {drive.age(game.day)}{warning}"
 }
@@ -109,8 +111,8 @@ fn cells(game: Game, bay: Bay) -> List<Text> {
   ["{bay_label(bay)}", serial(drive), "{age}", health]
 }
 
-pub fn swapped(game: Game, bay: Bay, removed: Drive) -> Text {
-  state = if game.health(removed) is :failed(_) { "failed" } else { "working" }
+pub fn swapped(game: Game, bay: Bay, removed: Drive, had_failed: Bool) -> Text {
+  state = if had_failed { "failed" } else { "working" }
   "Bay {bay_label(bay)}: pulled {state} {serial(removed)}, fitted {spare(game, game.bays[bay])}.\n"
 }
 

@@ -89,10 +89,9 @@ pub fn World.health(self, drive: Drive, day: Day) -> Health {
 
   // Nothing is told before it happens.
   claim if result is :warning(since) { since <= day }
+  claim result == @fate(drive).health_on(day)
 
-  fate = @fate(drive)
-  if day >= fate.fails_on { return :failed(fate.fails_on) }
-  if fate.warns_on is some(since) and day >= since { :warning(since) } else { :healthy }
+  @fate(drive).health_on(day)
 }
 
 // The next two give secrets away, so package.stet says who may call them.
@@ -111,6 +110,26 @@ pub fn World.unseal(self) -> Truth { reveal @truth }
 fn Drive.first_day_at_risk(self) -> Int { max(@arrives_on, 1) + 1 }
 
 data Fate { fails_on: Int, warns_on: Int? }
+
+fn Fate.health_on(self, day: Day) -> Health {
+  if day >= @fails_on { return :failed(@fails_on) }
+  if @warns_on is some(since) and day >= since { :warning(since) } else { :healthy }
+}
+
+// Two drives that have had the same past look the same, however their futures differ.
+pub proof fn health_ignores_the_future(a: Fate, b: Fate, today: Day) {
+  require a.fails_on == b.fails_on or min(a.fails_on, b.fails_on) > today
+  require a.warns_on == b.warns_on
+    or min(a.warns_on else today + 1, b.warns_on else today + 1) > today
+
+  claim a.health_on(today) == b.health_on(today)
+}
+
+pub proof fn a_warning_stays_until_the_failure(fate: Fate, day: Day, later: Day) {
+  require day <= later < fate.fails_on, fate.health_on(day) is :warning(_)
+
+  claim fate.health_on(later) == fate.health_on(day)
+}
 
 // The unluckiest draw is a hazard of 53 ln 2, which the flattest and longest curve reaches at 2,300
 // days.
