@@ -130,6 +130,11 @@ pub fn Game.order(edit self, batch: Batch, quantity: Quantity) -> Day fails Orde
       }
   }
 
+  claim if succeeds {
+    @stock_size(batch) == (old self).stock_size(batch) + quantity
+      and @drives_bought == old @drives_bought + quantity
+  }
+
   arrives_on = Day.of(@day + batch.lead_days) else fail OrderRefusal.too_late
   if @stock_size(batch) + quantity > max_stock { fail OrderRefusal.no_room }
 

@@ -28,10 +28,16 @@ pub fn Model.new(world: World) -> Model {
   }
 }
 
+pub fn Model.age(self, bay: Int) -> Int { @day - @bays[bay].arrives_on }
+
+// The spares on the shelf and on order.
+pub fn Model.held(self, batch: Batch) -> Int {
+  @shelf.count(drive => drive.batch == batch) + @orders.count(order => order.0 == batch)
+}
+
 pub fn Model.order(edit self, batch: Batch, quantity: Int) -> Int? {
   due = @day + [3, 5, 8][Int(batch)]
-  held = @shelf.count(drive => drive.batch == batch) + @orders.count(order => order.0 == batch)
-  if due > 120 or held + quantity > 99 { return none }
+  if due > 120 or @held(batch) + quantity > 99 { return none }
   for _ in 0..quantity { @orders.push((batch, due)) }
   @tally.drives_bought += quantity
   due

@@ -1,7 +1,7 @@
 // The player's opponent: the best fixed-age policy for the true curves. It plays the same seed by
 // the same rules, and knows the curves, but not any drive's fate. It ignores warnings.
 import ./game { Game, Quantity }
-import ./rules { Batch, Charge, Day, all_bays, batch_of, last_day }
+import ./rules { Batch, Bay, Charge, Day, all_bays, batch_of, last_day }
 import ./tally { Tally }
 import ./world { Curve, Drive, Truth, max_starting_age }
 
@@ -80,7 +80,7 @@ pub fn play(truth: Truth, plans: [Plan], final_day: Day) -> Tally {
 }
 
 fn Plan.take_turn(self, edit game: Game, batch: Batch) {
-  bays = all_bays.filter(bay => batch_of(bay) == batch)
+  bays = bays_of(batch)
 
   // When spares are short, bays that are down come first, and the rest wait for another day.
   down = bays.filter(bay => game.is_down(bay))
@@ -89,12 +89,36 @@ fn Plan.take_turn(self, edit game: Game, batch: Batch) {
     game.swap(bay) catch _ { break }
   }
 
+  @order_ahead(edit game, batch)
+}
+
+// The reserve, and a spare for each bay that's down, or is due by the time that an order can come.
+spec fn Plan.spares_needed(self, game: Game, batch: Batch) -> Int {
+  arrival = game.day + batch.lead_days
+  @reserve + bays_of(batch).count(bay => {
+    game.is_down(bay) or (@swap_age is some(age) and game.bays[bay].arrives_on + age <= arrival)
+  })
+}
+
+fn Plan.order_ahead(self, edit game: Game, batch: Batch) {
+  // It buys all that it will need, and no more.
+  claim if game.day + batch.lead_days <= last_day {
+    game.stock_size(batch) == max((old game).stock_size(batch), @spares_needed(old game, batch))
+  } else {
+    identical(game, old game)
+  }
+
+  claim Game.order never failed
+
+  bays = bays_of(batch)
   arrival = game.day + batch.lead_days
   needed = @reserve + bays.count(bay => game.is_down(bay) or @is_due(game.bays[bay], arrival))
   if arrival <= last_day and Quantity.of(needed - game.stock_size(batch)) is some(quantity) {
     _ = game.order(batch, quantity) catch _ { panic("a small order that's in time is accepted") }
   }
 }
+
+fn bays_of(batch: Batch) -> List<Bay> { all_bays.filter(bay => batch_of(bay) == batch) }
 
 fn Plan.is_due(self, drive: Drive, day: Size) -> Bool {
   @swap_age is some(age) and day - drive.arrives_on >= age

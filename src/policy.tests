@@ -1,7 +1,12 @@
+import ./model { Model }
 import ./world { Seed, World }
 
 fn best_age(shape_tenths: Int, scale_days: Int) -> Int? {
   best_plan(:a, Curve { shape_tenths, scale_days }).swap_age
+}
+
+fn reserves(shape_tenths: Int, scale_days: Int) -> List<Int> {
+  Batch.all.map(batch => best_plan(batch, Curve { shape_tenths, scale_days }).reserve)
 }
 
 // These were worked out separately, by adding up the cost and the chance of each possible life.
@@ -14,6 +19,16 @@ test "the best age for some known curves" {
   expect best_age(67, 76) == 56
   expect best_age(80, 45) == 33
   expect best_age(80, 110) == 86
+}
+
+// So were these, before they were rounded.
+test "the reserves for some known curves" {
+  expect reserves(12, 45) == [1, 2, 3]   // 1.31, 1.90 and 2.72
+  expect reserves(12, 110) == [1, 1, 1]  // 0.71, 1.00 and 1.40
+  expect reserves(16, 51) == [1, 2, 2]   // 1.08, 1.56 and 2.21
+  expect reserves(31, 80) == [1, 1, 1]   // 0.51, 0.71 and 0.98
+  expect reserves(80, 45) == [0, 0, 1]   // 0.30, 0.41 and 0.55
+  expect reserves(71, 106) == [0, 0, 0]  // 0.25, 0.33 and 0.44
 }
 
 test "the most extreme curves get a small reserve" {
@@ -60,4 +75,83 @@ test "the policy can play any seed to any day" (seed: Seed, final_day: Day) {
   truth = World.new(seed).unseal()
   tally = play(truth, best_plans(truth), final_day)
   expect tally.wasted_days >= tally.early_swaps and tally.failures >= tally.data_losses
+}
+
+// One batch's turn, as NOTES.md words it, in the plain model of the game.
+fn follow(plan: Plan, batch: Batch, edit model: Model, world: World) {
+  bays = List.filled_by(8, i => Int(batch) + 3 * i)
+  swap_age = plan.swap_age else 1000
+  due = bays.filter(bay => not model.is_down[bay] and model.age(bay) >= swap_age)
+  for bay in bays {
+    if model.is_down[bay] { _ = model.swap(world, bay) }
+  }
+
+  for bay in due { _ = model.swap(world, bay) }
+
+  lead = [3, 5, 8][Int(batch)]
+  planned = bays.count(bay => model.is_down[bay] or model.age(bay) + lead >= swap_age)
+  while model.held(batch) < planned + plan.reserve {
+    if model.order(batch, 1) is none { break }
+  }
+}
+
+fn play_on_model(seed: Seed, plans: [Plan], final_day: Day) -> Tally {
+  world = World.new(seed)
+  var model = Model.new(world)
+  for day in 1..=final_day {
+    if day > 1 { model.next_day(world) }
+    for batch in Batch.all { follow(plans[Int(batch)], batch, edit model, world) }
+  }
+
+  model.close_day()
+  model.tally
+}
+
+test "par for a whole game agrees with the model" {
+  truth = World.new(each(0..20)).unseal()
+  plans = best_plans(truth)
+  expect play(truth, plans, last_day) == play_on_model(truth.seed, plans, last_day)
+}
+
+// Young ages and small reserves leave the policy short of spares, so it has to choose among bays.
+test "so does any other plan, to any day" {
+  plans = List.filled(3, Plan { swap_age: each(4, 25, 70), reserve: each(0, 2) })
+  final_day = each(1, 37, last_day)
+  expect play(World.new(7).unseal(), plans, final_day) == play_on_model(7, plans, final_day)
+}
+
+fn par(seed: Seed) -> List<Int> {
+  truth = World.new(seed).unseal()
+  tally = play(truth, best_plans(truth), last_day)
+  Charge.all.map(charge => tally.count(charge))
+}
+
+// Players compare their scores on a seed, so a change to the draws or the policy must be
+// deliberate. The counts are drives bought, early swaps, days wasted, failures, days down and data
+// losses.
+test par {
+  0                         => [52, 27, 922, 26, 22, 0]
+  1                         => [61, 43, 803, 20, 5, 0]
+  42                        => [41, 16, 332, 28, 23, 0]
+  9_223_372_036_854_775_807 => [61, 22, 631, 38, 33, 1]
+}
+
+// It stops at the batch's first failure, which may take a spare that was meant for a planned swap.
+test "with no reserve, it still has a spare on the day of each planned swap" {
+  batch = each(Batch.all)
+  plan = Plan { swap_age: 40, reserve: 0 }
+  var swaps = 0
+  for seed in 0..10 {
+    var game = Game.new(seed)
+    while game.day < last_day
+        and (game.failures + game.dead_spares).all(dead => dead.drive.batch != batch) {
+      plan.take_turn(edit game, batch)
+      game.next_day()
+    }
+
+    for swap in game.early_swaps { expect swap.drive.age(swap.day) == 40 }
+    swaps += game.early_swaps.size
+  }
+
+  expect swaps > 10
 }

@@ -50,3 +50,10 @@ test "a score can be under par, or level with it when nothing was spent" {
   expect render(ending(21, idle), was_seed_chosen: true).contains("Score: 510 under par.")
   expect score(idle, idle) == "level with par"
 }
+
+test "a player with the policy's own costs is level with par, on whichever day the game ends" {
+  day = each(1, 60, last_day - 1, last_day)
+  truth = World.new(42).unseal()
+  tally = policy.play(truth, policy.best_plans(truth), day)
+  expect render(ending(day, tally), was_seed_chosen: true).contains("Score: level with par.")
+}
