@@ -1,3 +1,7 @@
+import random
+import ./game { Ending }
+import ./narrator { Narrator, label, letter }
+
 const no_game = "[no game | type new or help]\n"
 
 fn Session.say(edit self, line: Str) -> Text { @answer(line).text }
@@ -130,4 +134,105 @@ test "help gives the lead times and prices, and its examples work" {
   examples = text.lines().filter_map(line => line.cut_text("as in: ").1)
   expect examples.size == 2
   for example in examples { expect not session.say(example).contains("Sorry") }
+}
+
+type Step =
+  | order(Batch, Quantity)
+  | swap(Bay, Bay)
+  | wait(Days)
+  | status
+  | racks
+  | history
+  | help
+  | typo
+  | new
+
+// Plays one game, which ends at the last step if not before, and returns all its replies.
+fn compare_with_narrator(seed: Seed, is_seed_chosen: Bool, steps: [Step]) -> Text {
+  var session = Session.new(), narrator = Narrator.new(World.new(seed))
+  if not is_seed_chosen { Random.below.answer_next(seed) }
+  (opening, heading) = if is_seed_chosen {
+    ("new {seed}", "seed {seed}")
+  } else {
+    ("new", "a secret seed")
+  }
+
+  var replies = session.say(opening)
+  expect replies
+    == "New game, with {heading}. Each row is a mirror.\n{narrator.racks()}{narrator.prompt()}"
+
+  var closing = "end"
+  for step in steps {
+    (line, expected): (Text, Text) = match step {
+      :order(batch, quantity) =>
+        ("order {letter(batch)} {quantity}", narrator.order(batch, quantity))
+      :swap(first, second) => (
+        "swap {label(first)} {label(second)}",
+        narrator.swap(first) + if second == first { "" } else { narrator.swap(second) },
+      )
+      :wait(days) if narrator.model.day < 120 => ("wait {days}", narrator.wait(days))
+      :wait(_) => {
+        closing = "wait"
+        break
+      }
+      :status => ("status", narrator.status())
+      :racks => ("racks", narrator.racks())
+      :history => ("history", narrator.history())
+      :help => ("help", help.instructions())
+      :typo => ("wiat", "Sorry: That isn't a command. Type help to list them.\n")
+      :new => ("new {seed}", "Sorry: You're in a game. Type end to finish it first.\n")
+    }
+
+    reply = session.say(line)
+    expect reply == expected + narrator.prompt()
+    replies.add(reply)
+  }
+
+  var model = copy narrator.model
+  model.close_day()
+  ending = Ending { truth: World.new(seed).unseal(), day: model.day, tally: model.tally }
+  expect session.say(closing) == report.render(ending, is_seed_chosen) + no_game
+  replies
+}
+
+test "any play is told just what the narrator says" (
+  seed: Seed,
+  is_chosen: Bool,
+  steps: List<Step>,
+) {
+  set_time_limit(120s)
+
+  // The largest seed can be chosen, but is never drawn.
+  _ = compare_with_narrator(seed, is_chosen or seed == Int.max_value(), steps)
+}
+
+// Generated lists are short, so these look at every screen on every day of a whole game.
+test "so are long games, which have every kind of news" {
+  set_time_limit(120s)
+  var replies = ""
+  for seed in 0..8 {
+    var rng = random.new(seed), steps = List<Step>()
+    for _ in 0..last_day {
+      if rng.below(4) == 0 {
+        steps.push(:order(Batch.all[rng.below(3)], rng.between(1, 1 + seed)))
+      }
+
+      if rng.below(3) == 0 { steps.push(:swap(rng.below(24), rng.below(24))) }
+      steps.extend([:status, :racks, :history, :wait(1)])
+    }
+
+    replies.add(compare_with_narrator(seed, seed % 2 == 0, steps))
+  }
+
+  for phrase in [
+    "died on the shelf",
+    "with a warning,",
+    "with a warning.\n[",
+    "pulled failed",
+    "DATA LOST",
+    "ends before then",
+    "This is the last day",
+  ] {
+    expect replies.contains(phrase)
+  }
 }
