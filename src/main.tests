@@ -1,6 +1,7 @@
 // These tests run the real main on a simulated network and clock.
 import tasks
 import server/scenarios { checkpoint, send_sigterm, wait, write_bytes }
+import ./session { Session }
 
 const no_game = "[no game | type new or help]\n"
 const unknown = "Sorry: That isn't a command. Type help to list them.\n"
@@ -149,5 +150,43 @@ test "a player who drops out in the middle of a line leaves the others playing" 
     _ = send("bo", "new 42\nwait 30\nswap 3")
     scenarios.close("bo")
     expect send("ann", "wait\n").starts_with("Day 2.\n")
+  })
+}
+
+test "a player is sent just what a session says, and the log has nothing that was typed"
+    with scenarios {
+  with_server(() => {
+    wait(5s)
+    since = checkpoint()
+    join("ann")
+    var session = Session.new()
+    for line in ["new 42", "order a 2", "wait 30", "swap 101", "racks", "hlep", "end", "new 7"] {
+      expect send("ann", "{line}\n") == session.answer(line).text
+    }
+
+    // A refused line leaves the game as it was.
+    expect send("ann", "x".repeat(2000) + "\n") == session.refuse("That line is too long.").text
+    expect send("ann", "wait 30\n") == session.answer("wait 30").text
+    wait(5s)
+    expect since.log_lines() == ["player 3 joined"]
+  })
+}
+
+test "a player who takes no replies for a minute is dropped, and nobody else is" with scenarios {
+  with_server(() => {
+    wait(5s)
+    for player in ["ann", "bo", "cy"] {
+      join(player)
+      _ = send(player, "new 42\n")
+    }
+
+    wait(5s)
+    since = checkpoint()
+    _ = write_bytes("bo", "help\n".repeat(3000), 0s)
+    wait(55s)
+    expect since.log_lines().is_empty()
+    wait(15s)
+    expect since.log_lines() == ["player 4 left (write_timeout)"]
+    for player in ["ann", "cy"] { expect send(player, "wait\n").starts_with("Day 2.\n") }
   })
 }

@@ -33,6 +33,18 @@ type Server {
   ready: Set<PlayerId> = Set(),  // The players who may have a line to answer.
   last_id: PlayerId = 0,
 }
+  claim every id, _ in @players { id <= @last_id }  // So a newcomer can't take over a game.
+
+// Every other player still has the same game, and the same lines waiting.
+spec fn affects_only(
+  id: PlayerId,
+  before: Map<PlayerId, Player>,
+  after: Map<PlayerId, Player>,
+) -> Bool {
+  every other: PlayerId {
+    other == id or identical(after.get(other), before.get(other))
+  }
+}
 
 // Serves players until the task is canceled.
 pub fn run(listener: net.Conn) {
@@ -48,6 +60,14 @@ pub fn run(listener: net.Conn) {
 }
 
 fn Server.handle(edit self, take event: conns.Event<PlayerId>) {
+  claim match old event {
+    :accepted(_, _) => affects_only(old @last_id + 1, old @players, @players)
+    :data(id, _) | :read_closed(id) | :writable(id) | :closed(id, _) =>
+      affects_only(id, old @players, @players)
+  }
+
+  claim if old event is :closed(id, _) { not @players.has(id) }
+
   match take event {
     :accepted(connection, _) => @welcome(take connection)
     :data(id, bytes) => {
@@ -81,6 +101,13 @@ fn Server.welcome(edit self, take connection: net.Conn) {
 }
 
 fn Server.take_turn(edit self, id: PlayerId) {
+  claim affects_only(id, old @players, @players)
+
+  // It answers one line at most, and sends to nobody else and hangs up on nobody else.
+  claim Session.answer.calls.size <= 1
+  claim before Conns<PlayerId>.send(_, to, _) { to == id }
+  claim before Conns<PlayerId>.close(_, closed) { closed == id }
+
   edit player = @players.get(id) else return
   if player.next_reply() is some(reply) {
     @send(id, reply)

@@ -64,12 +64,35 @@ fn play_beside_a_flood(port: net.Port) {
   check(player_done < flood_done, "a newcomer doesn't wait for the flood")
 }
 
+// Work that fails before the limit, as it does if the server hangs up, counts as having ended.
+fn ends_within<E>(limit: Duration, work: fn() fails E) -> Bool {
+  tasks.within(limit, () => {
+    work() catch _ {}
+  }) is :whole(_)
+}
+
+// If the server kept reading from a player who takes no replies, that one could fill its memory.
+fn send_without_reading(port: net.Port) {
+  flooder = net.connect("127.0.0.1", port)
+  megabyte = "help\n".repeat(200_000)
+  is_all_sent = ends_within(2s, () => {
+    for _ in 0..200 { flooder.add(megabyte) }
+  })
+
+  check(not is_all_sent, "the server stops reading")
+  check(converse(port, "new\nend").contains(final_score), "others can still play")
+}
+
 fn play_with_a_full_house(port: net.Port) {
   var players = List<net.Conn>()
   for _ in 0..1000 { players.push(net.connect("127.0.0.1", port)) }
   for player in players { player.add("new 7\n") }
+  latecomer = net.connect("127.0.0.1", port)
+  check(not ends_within(500ms, () => { _ = latecomer.next() }), "a newcomer waits for a place")
+
   commands = "wait 120\n".repeat(120)
   expected = finish(players[0], commands)
+  check(finish(latecomer, "new 7\n" + commands) == expected, "a newcomer gets a place that's freed")
   check(expected.contains(final_score), "a game that's left alone ends")
   for player in players[1..] {
     check(finish(player, commands) == expected, "a seed replays")
@@ -88,5 +111,6 @@ fn main() {
   play_largest_game(port)
   play_beside_a_flood(port)
   play_with_a_full_house(port)
+  send_without_reading(port)
   check(exec.stop(server, :term, 10s) is :exited(0), "the server stops cleanly")
 }
