@@ -240,6 +240,10 @@ pub fn Game.finish(take self) -> Ending {
     == (old @early_swaps).sum(swap => (old @world).failure_day(swap.drive) - swap.day)
   claim result.tally.failures == (old @failures).size
   claim result.tally.data_losses == old @data_losses
+  claim result.tally.drives_bought == old @drives_bought
+  claim result.tally.early_swaps == (old @early_swaps).size
+  claim result.tally.down_days == old @down_days + all_bays.count(bay => (old self).is_down(bay))
+  claim result.day == old @day and result.truth == (old @world).unseal()
 
   tally = Tally {
     drives_bought: @drives_bought,
