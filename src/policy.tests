@@ -37,6 +37,17 @@ test "the most extreme curves get a small reserve" {
   expect (-curve.cumulative_hazard(ages_counted)).exp() < 1e-12
 }
 
+// A reserve that's too large is a panic, which would end every player's game.
+test "so does every other curve" {
+  set_time_limit(120s)
+  for shape_tenths in 12..=80 {
+    for scale_days in 45..=110 {
+      // The batch with the longest lead time needs the most.
+      expect best_plan(:c, Curve { shape_tenths, scale_days }).reserve <= 3
+    }
+  }
+}
+
 // The cost of 40 games, with each swap age at this percentage of the best one.
 fn cost_with_ages_at(percent: Int) -> i128 {
   List.filled_by(40, seed => World.new(seed).unseal()).sum(truth => {

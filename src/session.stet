@@ -115,6 +115,8 @@ fn wait(edit game: Game, days: Days) -> Text {
 }
 
 fn Session.finish(edit self) -> Text {
+  proved require @game is not none
+
   game = @game.take() else panic("only a game can be finished")
   report.render(game.finish(), @was_seed_chosen)
 }

@@ -81,7 +81,11 @@ test "a warning is usually true, but some are false and some failures have none"
 }
 
 test "the unluckiest draw fits in the longest life" {
-  curve = Curve { shape_tenths: each(12, 80), scale_days: each(45, 110) }
-  hazard = curve.cumulative_hazard(max_starting_age) + 53.0 * F64(2).ln()
-  expect curve.age_at_hazard(hazard) < 2300.0
+  for shape_tenths in 12..=80 {
+    for scale_days in 45..=110 {
+      curve = Curve { shape_tenths, scale_days }
+      hazard = curve.cumulative_hazard(max_starting_age) + 53.0 * F64(2).ln()
+      expect curve.age_at_hazard(hazard) < 2300.0
+    }
+  }
 }
