@@ -42,14 +42,11 @@ pub fn Game.new(seed: Seed) -> Game {
 
 pub fn Game.with_secret_seed() -> Game { Game.first_day_in(World.with_secret_seed()) }
 
-fn Game.first_day_in(world: World) -> Game {
+fn Game.first_day_in(take world: World) -> Game {
   claim result.early_swaps.is_empty() and result.failures.is_empty() and result.data_losses == 0
 
-  Game {
-    world,
-    bays: all_bays.map(bay => world.first_drive(bay)),
-    stock: Batch.all.map(batch => Drive { batch, arrives_on: 1, number: 1 }),
-  }
+  bays = all_bays.map(bay => world.first_drive(bay))
+  Game { world, bays, stock: Batch.all.map(batch => Drive { batch, arrives_on: 1, number: 1 }) }
 }
 
 pub fn Game.health(self, drive: Drive) -> Health {

@@ -15,7 +15,7 @@ pub type Narrator {
   swapped_ages: List<(Batch, Int)> = [],
 }
 
-pub fn Narrator.new(world: World) -> Narrator {
+pub fn Narrator.new(take world: World) -> Narrator {
   model = Model.new(world)
   Narrator { world, model, bought: model.shelf }
 }

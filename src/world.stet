@@ -25,7 +25,8 @@ pub data Truth { seed: Seed, curves: [Curve; 3] }
 
 sealed Hidden
 
-pub type World { truth: Hidden<Truth> }
+// A world can't be copied, so nothing can run a copy of it ahead of the player.
+pub unique type World { truth: Hidden<Truth> }
 
 pub const max_starting_age = 30
 
