@@ -22,28 +22,46 @@ Connect with any line client, such as `nc 127.0.0.1 7070`, and type `help` for t
 There's no sign-in and no limit for each address, so serve it only on a network that you trust. Nothing is saved.
 
 ## What's proved
+These are about the game's state. That the replies report it truly is only tested.
 - No order, swap or wait changes any drive's failure day.
-- A swap is refused exactly when its batch has no spare on the shelf. Otherwise it uses one working spare, so spares never go negative.
+- A swap is refused exactly when its batch has no spare on the shelf. Otherwise it uses one working spare, the first that was bought, so spares never go negative.
 - An order's drives join the shelf on exactly the day that's stated, which is today plus the batch's lead time.
 - Waste is the sum of the days that each drive had left when it was swapped early, and a failed drive adds none.
 - A mirror loses data once on the day that its last working drive fails, and on no other day.
-- A drive's health never shows a failure or a warning before its day.
-- No index, sum or range in the program's own code can go out of bounds. Six assumptions, such as the longest life that a draw can give, are checked at run time instead.
+- When the policy orders, it brings its stock up to its reserve, plus a spare for each bay that's down or will be due by the delivery, and buys no more. The rest of its play is only tested.
 
-The compiler keeps the seed and the curves sealed while a game is on. The only way to get them out of a game uses that game up.
+These are about what's hidden:
+- The curves and a secret seed are unsealed only by the command that ends your game. No other command finishes a second game, or runs one ahead.
+- Until then, the code that words replies can learn only what has happened so far, and today's health of a drive that you hold. That health is the same whatever the drive's future is, and a warning stays until the drive fails.
+- The ages of the first drives don't depend on the curves.
+
+Those three stop at world.stet, which holds the seal, and at game.stet, which holds the calendar. A new way to reach a secret from either has to be listed in package.stet or main.stet, but a change inside a listed function is caught only as far as that function's claims go. They say nothing of timing, of what can be inferred from the failures so far, or of someone who has already finished the same seed.
+
+And these are about the server:
+- Handling one player's input, turn or departure changes no other player's game. A turn answers at most one line, and sends only to that player.
+- No index, sum or range in the program's own code can go out of bounds. Libraries aren't covered.
+
+## What's checked at run time
+Four assumptions would stop the server if they were false:
+- No draw gives a life of more than 10,000 days, and no curve needs a reserve of more than 8 spares. Both are also tested on every curve.
+- The count of drives bought fits in 64 bits.
+- The listener has a port.
 
 ## What's only tested
-- That lives follow the revealed curves, and that the batches' curves differ.
-- That the policy's ages are the best ones, and what the policy and the player are charged.
-- Reading commands and wording replies, including that no reply before the end, and no log line, has a curve or a secret seed.
-- That players don't affect or hold up each other, with floods, slow readers and 1,000 connections.
+- That lives follow the revealed curves, that the batches' curves differ, and how often and how early drives warn.
+- That the policy's ages and reserves are the right ones, for some known curves. Its costs over whole games are compared with a plain model's, and are fixed for four seeds.
+- That each reply during a game is true and says nothing more. Whole games are compared, byte for byte, with a narrator that words them from a plain model's past.
+- Reading commands, the prices and the final report.
+- That the log has only who joined and left.
+- That players don't hold each other up, with floods, slow readers and 1,000 connections, and the limits on time and places.
 
 ## The code
 | In src/ | |
 |-|-|
 | rules, tally | What every player knows: racks, lead times and prices |
 | world | What a seed decides: the sealed curves, and each drive's fate |
-| game | Days, orders and swaps. Its tests have a plain model |
+| game | Days, orders and swaps |
 | policy | The best fixed-age policy |
 | command, session, view, help, report | One player's lines and replies |
 | server, main | The event loop |
+| model.tests, narrator.tests | A plain model of the game, and the replies that it calls for |
