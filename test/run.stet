@@ -1,4 +1,5 @@
-// Plays against the built server over real sockets: the largest game, a flood and a full house.
+// Plays against the built server over real sockets: the largest game, a flood, a full house and a
+// log that nobody reads.
 import exec
 import net
 import settings
@@ -99,18 +100,38 @@ fn play_with_a_full_house(port: net.Port) {
   }
 }
 
-fn main() {
+// Each visit logs two lines, and a pipe is full after about 1,400 visits.
+fn play_while_the_log_is_stuck(port: net.Port) {
+  player = net.connect("127.0.0.1", port)
+  player.add("new 42\n")
+  for _ in 0..3000 {
+    check(ends_within(10s, () => { _ = converse(port, "") }), "a stuck log holds no visitor up")
+  }
+
+  commands = "wait 30\nend\n"
+  check(finish(player, commands) == converse(port, "new 42\n" + commands), "a game goes on")
+}
+
+fn with_server<E>(port: net.Port, log: exec.Stdio, play: fn() fails E) {
   program = Env.get("PROGRAM") else panic("PROGRAM isn't set")
-  port = settings.port("PORT") else panic("PORT isn't set")
   command = exec.any_program(program, ["--listen", "127.0.0.1:{port}"])
-  :started(server) =
-    exec.start(command, exec.Start { output: :pipe }) else panic("the server didn't start")
+  :started(server) = exec.start(command, exec.Start { output: :pipe, error: log })
+    else panic("the server didn't start")
   if Exec.stream(server, :output)?.next() is none { panic("the server didn't start") }
 
-  check(converse(port, "\n\nhelp").count("[no game") == 4, "a last line needs no line ending")
-  play_largest_game(port)
-  play_beside_a_flood(port)
-  play_with_a_full_house(port)
-  send_without_reading(port)
+  play()
   check(exec.stop(server, :term, 10s) is :exited(0), "the server stops cleanly")
+}
+
+fn main() {
+  port = settings.port("PORT") else panic("PORT isn't set")
+  with_server(port, log: :default, () => {
+    check(converse(port, "\n\nhelp").count("[no game") == 4, "a last line needs no line ending")
+    play_largest_game(port)
+    play_beside_a_flood(port)
+    play_with_a_full_house(port)
+    send_without_reading(port)
+  })
+
+  with_server(port, log: :pipe, () => play_while_the_log_is_stuck(port))
 }
