@@ -7,6 +7,7 @@ must only panic explicitly
 
 import cli
 import net
+import serving
 import sockets
 import ./game { Game }
 import ./server
@@ -34,6 +35,9 @@ data Options is cli.Cli {
 // The exit code is 2 for a bad option, and 1 for any other failure.
 fn main() {
   address = cli.read<Options>("drives").listen
+
+  // From here on, a log that nobody reads loses lines, and doesn't stop the event loop.
+  _serving = serving.begin()
   listener = net.listen(address.host, address.port)
   bound = Sockets.local_address(listener)?.endpoint() else panic("a TCP listener has a port")
   _ = sockets.until_signal([:term, :int], 10s, () => {
