@@ -18,3 +18,6 @@ limits src/main.stet
 
   // The log is written by code that can't look into a session.
   only src/main, src/server may use Log, Console
+
+  // These could cut a player off or stall one, and the claims in src/server.stet don't watch them.
+  nobody may use conns.Conns.abort, conns.Conns.shutdown, conns.Conns.set_max_unsent

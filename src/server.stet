@@ -46,6 +46,14 @@ spec fn affects_only(
   }
 }
 
+// Whose event this is. A newcomer gets the next id.
+spec fn owner_of(event: conns.Event<PlayerId>, last_id: PlayerId) -> PlayerId {
+  match event {
+    :accepted(_, _) => last_id + 1
+    :data(id, _) | :read_closed(id) | :writable(id) | :closed(id, _) => id
+  }
+}
+
 // Serves players until the task is canceled.
 pub fn run(listener: net.Conn) {
   var server = Server {}
@@ -60,13 +68,14 @@ pub fn run(listener: net.Conn) {
 }
 
 fn Server.handle(edit self, take event: conns.Event<PlayerId>) {
-  claim match old event {
-    :accepted(_, _) => affects_only(old @last_id + 1, old @players, @players)
-    :data(id, _) | :read_closed(id) | :writable(id) | :closed(id, _) =>
-      affects_only(id, old @players, @players)
-  }
-
+  spec owner = owner_of(old event, old @last_id)
+  claim affects_only(owner, old @players, @players)
   claim if old event is :closed(id, _) { not @players.has(id) }
+
+  // A game ends with its connection, so it leaves the other connections alone as well.
+  claim before Conns<PlayerId>.send(_, to, _) { to == owner }
+  claim before Conns<PlayerId>.pause(_, paused, _) { paused == owner }
+  claim Conns<PlayerId>.close never called
 
   match take event {
     :accepted(connection, _) => @welcome(take connection)
@@ -103,9 +112,10 @@ fn Server.welcome(edit self, take connection: net.Conn) {
 fn Server.take_turn(edit self, id: PlayerId) {
   claim affects_only(id, old @players, @players)
 
-  // It answers one line at most, and sends to nobody else and hangs up on nobody else.
+  // It answers one line at most, and sends to, pauses or hangs up on nobody else.
   claim Session.answer.calls.size <= 1
   claim before Conns<PlayerId>.send(_, to, _) { to == id }
+  claim before Conns<PlayerId>.pause(_, paused, _) { paused == id }
   claim before Conns<PlayerId>.close(_, closed) { closed == id }
 
   edit player = @players.get(id) else return
