@@ -132,6 +132,13 @@ pub proof fn a_warning_stays_until_the_failure(fate: Fate, day: Day, later: Day)
   claim fate.health_on(later) == fate.health_on(day)
 }
 
+// The curves decide when a drive fails, and nothing else, so a warning is no further clue to them.
+pub proof fn warnings_ignore_the_curves(a: World, b: World, drive: Drive) {
+  require a.unseal().seed == b.unseal().seed, a.failure_day(drive) == b.failure_day(drive)
+
+  claim a.fate(drive) == b.fate(drive)
+}
+
 // The unluckiest draw is a hazard of 53 ln 2, which the flattest and longest curve reaches at 2,300
 // days.
 const max_life = 10_000
