@@ -33,18 +33,18 @@ These are about the game's state. That the replies report it truly is only teste
 These are about what's hidden:
 - The curves and a secret seed are unsealed only by the command that ends your game. No other command finishes a second game, or runs one ahead.
 - Until then, the code that words replies can learn only what has happened so far, and today's health of a drive that you hold. That health is the same whatever the drive's future is, and a warning stays until the drive fails.
-- The ages of the first drives don't depend on the curves.
+- The curves are used to decide when drives fail, and not to pick the first drives' ages or how a drive warns. That the curves get random numbers of their own is only tested.
 
-Those three stop at world.stet, which holds the seal, and at game.stet, which holds the calendar. A new way to reach a secret from either has to be listed in package.stet or main.stet, but a change inside a listed function is caught only as far as that function's claims go. They say nothing of timing, of what can be inferred from the failures so far, or of someone who has already finished the same seed.
+Those three stop at world.stet, which holds the seal, and at game.stet, which holds the calendar. A new way to reach a secret from either has to be listed in package.stet or main.stet, but a change inside a listed function is caught only as far as that function's claims go. They say nothing of timing, of what can be inferred from the failures so far, or of someone who knows the seed. A search of all 2^63 seeds would find a secret one from the first drives' ages.
 
 And these are about the server:
-- Handling one player's input, turn or departure changes no other player's game. A turn answers at most one line, and sends only to that player.
-- No index, sum or range in the program's own code can go out of bounds. Libraries aren't covered.
+- Handling one player's input, turn or departure changes no other player's game, and doesn't send to, pause or close another's connection. A turn answers at most one line.
+- No index, sum or range in the program's own code can go out of bounds, apart from the checks below. Libraries aren't covered.
 
 ## What's checked at run time
 Four assumptions would stop the server if they were false:
 - No draw gives a life of more than 10,000 days, and no curve needs a reserve of more than 8 spares. Both are also tested on every curve.
-- The count of drives bought fits in 64 bits.
+- The counts of drives bought and of connections fit in 64 bits.
 - The listener has a port.
 
 ## What's only tested
@@ -52,7 +52,7 @@ Four assumptions would stop the server if they were false:
 - That the policy's ages and reserves are the right ones, for some known curves. Its costs over whole games are compared with a plain model's, and are fixed for four seeds.
 - That each reply during a game is true and says nothing more. Whole games are compared, byte for byte, with a narrator that words them from a plain model's past.
 - Reading commands, the prices and the final report.
-- That the log has only who joined and left.
+- That the program logs only who joined and left, and that games go on when nobody reads the log.
 - That players don't hold each other up, with floods, slow readers and 1,000 connections, and the limits on time and places.
 
 ## The code
