@@ -1,12 +1,8 @@
 # Notes
 
 ## Open questions
-- **Do spares age on the shelf?** The spec fixes every drive's failure *day* whatever the player does. If a spare only began to age when it was fitted, the player would move that day. So spares are hot spares: they spin, age and can fail from the day they arrive.
-- **What is the "best" fixed-age policy?** Here it's the age, for each batch, with the lowest expected cost per day in the long run on the true curve. It isn't chosen with hindsight, so a careful or lucky player can beat it. An age of 150 days or more, which no drive reaches in a game, is reported as "never". Should the report give that age instead?
-- **May a player choose the seed?** Yes, so that a class can share a fleet and a game can be replayed. Whoever has finished a seed knows its curves, so a game without one gets a secret seed, and the report says which kind it was. So a chosen seed hides nothing from a cheat, who can type `new 42` and `end` on a second connection and read the curves in mid-game. If scores on a shared fleet are to count, the server would have to hold that seed itself.
 - **Should a game that's ended early get a score?** Today it does, against the policy over the same days. The policy pays for spares that it never gets to use, so `new` and then `end` is never over par, and is under it on about 4 seeds in 10. The alternative is to reveal the curves but score only whole games.
 - **Does pulling a mirror's only working drive lose data?** Today it doesn't, since the spec charges only for a failure. In a real rack it would, so the swap could be refused or charged.
-- **Should one address be limited?** Today it isn't, since a class may share one. So one client can take all 1,000 places, and keep newcomers waiting.
 
 ## Rules that must always hold
 1. With the same seed, a drive fails on the same day, whatever I do and whatever I look at.
@@ -20,6 +16,7 @@
 ## Other rules
 - A drive is known by its batch, the day that it arrives and its place in that delivery, as in B17-2. An order on another day gets other drives, so the policy shares only the first drives' luck with the player.
 - The drives in the racks on day 1 are 1 to 30 days old, and each batch starts with one free spare.
+- Spares spin, age and can fail on the shelf from the day that they arrive, so fitting one doesn't move its failure day.
 - Deliveries and failures happen in the morning, before the player acts. A drive that's swapped the day before it would fail wastes one day, and days after the game's end count too.
 - A swap takes no time, and the mirror is whole at once. Replacing a failed drive costs nothing beyond the failure and the spare.
 - Partners that fail on the same day lose data once.
@@ -29,8 +26,11 @@
 - A warning on a spare shows in `racks` and when the spare is fitted. It doesn't stop a `wait`, and a `swap` still takes the oldest spare.
 - A `swap` of several bays serves each once, in the order given, and refuses each one that's left without a spare.
 - A `wait` always stops on day 120, and the next one ends the game. A game that's ended early is scored against the policy over the same days.
+- Par uses the age, for each batch, with the lowest expected cost per day in the long run on the true curve. It has no hindsight, so a careful or lucky player can beat it. An age of 150 days or more, which no drive reaches in a game, is reported as "never".
 - The policy ignores warnings. It orders ahead for its planned swaps, and keeps a reserve for the failures that it expects during one lead time, plus one standard deviation.
+- A player may choose the seed, and such a game is practice. Any other game gets a secret seed.
 - Each game has one batch with a shape of 1.2 to 1.8, one of 2.5 to 4 and one of 5 to 8. The scales, of 45 to 60, 65 to 80 and 90 to 110 days, are dealt out separately.
 - Every reply but a goodbye ends with one line that starts with `[`. A line of more than 1,024 bytes, with its ending, is refused.
 - A game ends unscored with its connection, which is closed after two silent hours, or a minute of not taking replies. Beyond 1,000 players, a newcomer waits for a place.
+- There's no limit for each address, since a class may share one. So one client can take all 1,000 places.
 - A log that nobody reads never stops the games. Up to 1 MB of it is kept for later, and then lines are dropped, and one line says how many.

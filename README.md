@@ -19,6 +19,8 @@ Connect with any line client, such as `nc 127.0.0.1 7070`, and type `help` for t
     Bay 101: pulled working A0-1, fitted A1-1 at age 3.
     [day 4 of 120 | spares A:2 B:1 C:1]
 
+A game with a seed that you chose is practice, since another game of that seed shows its curves. The final report says whether the seed was chosen or secret.
+
 There's no sign-in and no limit for each address, so serve it only on a network that you trust. Nothing is saved.
 
 ## What's proved
