@@ -1,6 +1,7 @@
 import random
 import ./game { Ending }
 import ./narrator { Narrator, label, letter }
+import ./rules { Charge }
 
 const no_game = "[no game | type new or help]\n"
 
@@ -110,6 +111,93 @@ test "each bay of a swap gets a spare or a refusal, and history has the ages" {
       swapped early: 35
       still working: 14 19 21 21 25 28 28 30
     """)
+}
+
+// On day 2 of seed 7, bay 308 is down, and its partner 307 works.
+fn with_bay_308_down() -> Session {
+  var session = playing(7)
+  _ = session.say("wait")
+  session
+}
+
+const keep_307 = "Sorry: Bay 307 has the only working drive of its mirror. Swap bay 308 first.\n"
+
+// The numbers in one row of a report's costs, after its title.
+fn row(ending: Str, title: Str) -> List<Int> {
+  line = ending.lines().first_where(line => line.starts_with(title)) else panic("no such row")
+  line.words().filter_map(word => word.to_int())
+}
+
+fn player_counts(ending: Str) -> List<Int> {
+  Charge.all.map(charge => row(ending, charge.title)[1])
+}
+
+fn policy_counts(ending: Str) -> List<Int> {
+  Charge.all.map(charge => row(ending, charge.title)[3])
+}
+
+test "a mirror's only working drive can't be pulled, and trying costs nothing" {
+  var session = with_bay_308_down()
+  expect session.say("swap 307") == keep_307 + "[day 2 of 120 | spares A:1 B:1 C:1]\n"
+
+  var untouched = with_bay_308_down()
+  for line in ["racks", "history"] { expect session.say(line) == untouched.say(line) }
+  ending = session.say("end")
+  expect ending == untouched.say("end")
+  expect player_counts(ending) == [0, 0, 0, 1, 1, 0]
+}
+
+test "it can be pulled once the same command has replaced its partner" {
+  var session = with_bay_308_down()
+  expect session.say("swap 308 307") == """
+    Bay 308: pulled failed C0-24, fitted C1-1 at age 1.
+    Bay 307: pulled working B0-23, fitted B1-1 at age 1.
+    [day 2 of 120 | spares A:1 B:0 C:0]
+
+    """
+  expect player_counts(session.say("end")) == [0, 1, 24, 1, 0, 0]
+}
+
+test "it's refused if its partner is named after it" {
+  var session = with_bay_308_down()
+  expect session.say("swap 307 308") == keep_307 + """
+    Bay 308: pulled failed C0-24, fitted C1-1 at age 1.
+    [day 2 of 120 | spares A:1 B:1 C:0]
+
+    """
+}
+
+test "if it has no spare either, the only refusal is about the mirror" {
+  var session = playing(7)
+  _ = session.say("swap 102")
+  _ = session.say("wait")
+  expect session.say("swap 307") == keep_307 + "[day 2 of 120 | spares A:1 B:0 C:1]\n"
+}
+
+test "a failed drive can be swapped while its partner is down" {
+  var session = playing(7)
+  for _ in 0..25 { _ = session.say("wait") }
+  expect session.day() == 26 and session.say("status").contains("307 (B0-23), 308 (C0-24)")
+  expect session.say("swap 307")
+    .starts_with("Bay 307: pulled failed B0-23, fitted B1-1 at age 25.\n")
+}
+
+// The report on a game in which the player only waits.
+fn idle_game(seed: Seed, final_day: Int, closing: Str) -> Text {
+  var session = playing(seed)
+  for _ in 1..final_day { _ = session.say("wait") }
+  session.say(closing)
+}
+
+test "the policy can't escape a data loss by pulling a mirror's only working drive" {
+  ending = idle_game(34, 120, each("end", "wait"))
+  expect policy_counts(ending) == [54, 30, 675, 26, 12, 1]
+  expect row(ending, "total")[1] == 6575 and ending.contains("\nScore: 18585 over par.")
+}
+
+test "a player who only waits on seed 42 is far over par" {
+  ending = idle_game(42, 120, each("end", "wait"))
+  expect row(ending, "total")[1] == 5742 and ending.contains("\nScore: 17168 over par.")
 }
 
 test "a secret seed is revealed at the end, and replays the same game" {
