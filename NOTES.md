@@ -2,7 +2,6 @@
 
 ## Open questions
 - **Should a game that's ended early get a score?** Today it does, against the policy over the same days. The policy pays for spares that it never gets to use, so `new` and then `end` is never over par, and is under it on about 4 seeds in 10. The alternative is to reveal the curves but score only whole games.
-- **Does pulling a mirror's only working drive lose data?** Today it doesn't, since the spec charges only for a failure. In a real rack it would, so the swap could be refused or charged.
 
 ## Rules that must always hold
 1. With the same seed, a drive fails on the same day, whatever I do and whatever I look at.
@@ -12,6 +11,7 @@
 5. My order arrives on exactly the day that I was told.
 6. I lose data when a drive fails while its mirror partner is down, and at no other time.
 7. Nothing that another player sends changes my game or stops it.
+8. No swap, mine or the policy's, ever takes out a working drive while its mirror partner is down. A swap is refused only for that, or for want of a spare, and a refused swap changes nothing.
 
 ## Other rules
 - A drive is known by its batch, the day that it arrives and its place in that delivery, as in B17-2. An order on another day gets other drives, so the policy shares only the first drives' luck with the player.
@@ -24,9 +24,10 @@
 - A warning stays until its drive fails or is swapped. A true one comes up to 10 days ahead.
 - An order is refused if it would arrive after day 120, or take a batch past 99 spares on the shelf and on order.
 - A warning on a spare shows in `racks` and when the spare is fitted. It doesn't stop a `wait`, and a `swap` still takes the oldest spare.
-- A `swap` of several bays serves each once, in the order given, and refuses each one that's left without a spare.
+- A `swap` of several bays serves each once, in the order that they're first named, and judges each when its turn comes. A mirror's only working drive gets just the refusal about the mirror, even if it has no spare either.
 - A `wait` always stops on day 120, and the next one ends the game. A game that's ended early is scored against the policy over the same days.
 - Par uses the age, for each batch, with the lowest expected cost per day in the long run on the true curve. It has no hindsight, so a careful or lucky player can beat it. An age of 150 days or more, which no drive reaches in a game, is reported as "never".
+- Each day the policy replaces every failed drive that it can, in all batches, before any planned swap. A planned swap that's refused is tried again each day, and doesn't hold up the others.
 - The policy ignores warnings. It orders ahead for its planned swaps, and keeps a reserve for the failures that it expects during one lead time, plus one standard deviation.
 - A player may choose the seed, and such a game is practice. Any other game gets a secret seed.
 - Each game has one batch with a shape of 1.2 to 1.8, one of 2.5 to 4 and one of 5 to 8. The scales, of 45 to 60, 65 to 80 and 90 to 110 days, are dealt out separately.

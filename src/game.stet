@@ -34,6 +34,17 @@ pub unique type Game {
   // Nothing that a player does changes any drive's failure day.
   claim every method { identical(@world, old @world) }
 
+  // Nothing takes out the last copy of a mirror's data: if a mirror has any working drives, at
+  // least one of them stays in its bay.
+  claim every method {
+    every bay: Bay {
+      (old self).is_down(bay)
+        or @bays[bay] == (old @bays)[bay]
+        or (not (old self).is_down(partner_of(bay))
+          and @bays[partner_of(bay)] == (old @bays)[partner_of(bay)])
+    }
+  }
+
 pub fn Game.new(seed: Seed) -> Game {
   claim identical(result.world, World.new(seed))
 
@@ -146,7 +157,8 @@ pub data NoSpare {}
 
 // Replaces a bay's drive, working or not, with the oldest spare of its batch.
 pub fn Game.swap(edit self, bay: Bay) fails NoSpare {
-  claim fails == ((old self).spares(batch_of(bay)) == 0)
+  spec is_last_copy = not (old self).is_down(bay) and (old self).is_down(partner_of(bay))
+  claim fails == (is_last_copy or (old self).spares(batch_of(bay)) == 0)
   claim if fails { identical(self, old self) }
   claim identical(self, Game { ..old self, bays: @bays, stock: @stock, early_swaps: @early_swaps })
 

@@ -43,7 +43,12 @@ pub fn Model.order(edit self, batch: Batch, quantity: Int) -> Int? {
   due
 }
 
+pub fn Model.is_only_working_drive(self, bay: Int) -> Bool {
+  @is_down[bay ^ 1] and not @is_down[bay]
+}
+
 pub fn Model.swap(edit self, world: World, bay: Int) -> Bool {
+  if @is_only_working_drive(bay) { return false }
   at = @shelf.find_where(drive => drive.batch == @bays[bay].batch) else return false
   if not @is_down[bay] {
     @tally.early_swaps += 1

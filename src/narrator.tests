@@ -128,6 +128,11 @@ pub fn Narrator.order(edit self, batch: Batch, quantity: Int) -> Text {
 }
 
 pub fn Narrator.swap(edit self, bay: Int) -> Text {
+  if @model.is_only_working_drive(bay) {
+    return "Sorry: Bay {label(bay)} has the only working drive of its mirror. "
+      + "Swap bay {label(bay ^ 1)} first.\n"
+  }
+
   (pulled, was_down) = (@model.bays[bay], @model.is_down[bay])
   if not @model.swap(@world, bay) {
     return "Sorry: There's no spare of batch {letter(pulled.batch)} for bay {label(bay)}.\n"

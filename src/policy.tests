@@ -88,21 +88,26 @@ test "the policy can play any seed to any day" (seed: Seed, final_day: Day) {
   expect tally.wasted_days >= tally.early_swaps and tally.failures >= tally.data_losses
 }
 
-// One batch's turn, as NOTES.md words it, in the plain model of the game.
-fn follow(plan: Plan, batch: Batch, edit model: Model, world: World) {
-  bays = List.filled_by(8, i => Int(batch) + 3 * i)
-  swap_age = plan.swap_age else 1000
-  due = bays.filter(bay => not model.is_down[bay] and model.age(bay) >= swap_age)
+// One day's turn, as NOTES.md words it, in the plain model of the game.
+fn follow(plans: [Plan], edit model: Model, world: World) {
+  bays = List.filled_by(24, bay => bay)
+  swap_ages = bays.map(bay => plans[bay % 3].swap_age else 1000)
+  due = bays.filter(bay => not model.is_down[bay] and model.age(bay) >= swap_ages[bay])
   for bay in bays {
     if model.is_down[bay] { _ = model.swap(world, bay) }
   }
 
   for bay in due { _ = model.swap(world, bay) }
 
-  lead = [3, 5, 8][Int(batch)]
-  planned = bays.count(bay => model.is_down[bay] or model.age(bay) + lead >= swap_age)
-  while model.held(batch) < planned + plan.reserve {
-    if model.order(batch, 1) is none { break }
+  for at, batch in Batch.all {
+    lead = [3, 5, 8][at]
+    planned = bays.count(bay => {
+      bay % 3 == at and (model.is_down[bay] or model.age(bay) + lead >= swap_ages[bay])
+    })
+
+    while model.held(batch) < planned + plans[at].reserve {
+      if model.order(batch, 1) is none { break }
+    }
   }
 }
 
@@ -111,7 +116,7 @@ fn play_on_model(seed: Seed, plans: [Plan], final_day: Day) -> Tally {
   var model = Model.new(world)
   for day in 1..=final_day {
     if day > 1 { model.next_day(world) }
-    for batch in Batch.all { follow(plans[Int(batch)], batch, edit model, world) }
+    follow(plans, edit model, world)
   }
 
   model.close_day()

@@ -317,6 +317,7 @@ test "so are long games, which have every kind of news" {
     "with a warning,",
     "with a warning.\n[",
     "pulled failed",
+    "the only working drive",
     "DATA LOST",
     "ends before then",
     "This is the last day",
