@@ -26,7 +26,8 @@ There's no sign-in and no limit for each address, so serve it only on a network 
 ## What's proved
 These are about the game's state. That the replies report it truly is only tested.
 - No order, swap or wait changes any drive's failure day.
-- A swap is refused exactly when its batch has no spare on the shelf. Otherwise it uses one working spare, the first that was bought, so spares never go negative.
+- A swap is refused exactly when it would take out a working drive whose partner is down, or its batch has no spare on the shelf, and then it changes nothing. Otherwise it uses one working spare, the first that was bought, so spares never go negative.
+- No order, swap or wait, yours or the policy's, takes a mirror's last working drive out of its bay.
 - An order's drives join the shelf on exactly the day that's stated, which is today plus the batch's lead time.
 - Waste is the sum of the days that each drive had left when it was swapped early, and a failed drive adds none.
 - A mirror loses data once on the day that its last working drive fails, and on no other day.

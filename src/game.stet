@@ -153,12 +153,13 @@ pub fn Game.order(edit self, batch: Batch, quantity: Quantity) -> Day fails Orde
   arrives_on
 }
 
-pub data NoSpare {}
+pub type SwapRefusal = last_copy | no_spare
 
 // Replaces a bay's drive, working or not, with the oldest spare of its batch.
-pub fn Game.swap(edit self, bay: Bay) fails NoSpare {
+pub fn Game.swap(edit self, bay: Bay) fails SwapRefusal {
   spec is_last_copy = not (old self).is_down(bay) and (old self).is_down(partner_of(bay))
   claim fails == (is_last_copy or (old self).spares(batch_of(bay)) == 0)
+  claim (fails :last_copy) == is_last_copy
   claim if fails { identical(self, old self) }
   claim identical(self, Game { ..old self, bays: @bays, stock: @stock, early_swaps: @early_swaps })
 
@@ -189,8 +190,9 @@ pub fn Game.swap(edit self, bay: Bay) fails NoSpare {
     @early_swaps == old @early_swaps
   }
 
+  if not @is_down(bay) and @is_down(partner_of(bay)) { fail SwapRefusal.last_copy }
   at = @stock.find_where(drive => drive.batch == batch_of(bay) and @is_on_shelf(drive))
-    else fail NoSpare {}
+    else fail SwapRefusal.no_spare
   if not @is_down(bay) { @early_swaps.push(Retired { drive: @bays[bay], day: @day }) }
   @bays[bay] = @stock.remove(at)
 }

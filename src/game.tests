@@ -45,7 +45,7 @@ test "an order arrives on its stated day, and no sooner" {
   expect game.order(batch, 2) == day + lead
   game.wait_until(day + lead - 1)
   expect game.spares(batch) == 0
-  expect game.swap(Int(batch)) fails NoSpare {}
+  expect game.swap(Int(batch)) fails :no_spare
   game.next_day()
   expect game.spares(batch) == 2
 }
@@ -132,7 +132,13 @@ fn compare_with_model(seed: Seed, steps: [Step]) {
         none => expect game.order(batch, quantity) fails _
       }
       :swap(bay) => {
-        if model.swap(world, bay) { game.swap(bay) } else { expect game.swap(bay) fails NoSpare {} }
+        if model.swap(world, bay) {
+          game.swap(bay)
+        } else if model.is_only_working_drive(bay) {
+          expect game.swap(bay) fails :last_copy
+        } else {
+          expect game.swap(bay) fails :no_spare
+        }
       }
       :wait(nights) => for _ in 0..min(nights, 120 - model.day) {
         game.next_day()

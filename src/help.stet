@@ -15,6 +15,7 @@ pub fn instructions() -> Text {
     along its own hidden curve, and each bay takes spares of its own batch only.
     A failure while the mirror partner is down loses data. About half of all
     failures give a few days' warning, and some warnings are false alarms.
+    You can't swap a working drive while its partner is down.
     Spares are kept spinning, so they age on the shelf and can die there.
     Days for an order to arrive: {lead_times}.
 

@@ -73,23 +73,26 @@ pub fn play(truth: Truth, plans: [Plan], final_day: Day) -> Tally {
 
   var game = Game.new(truth.seed)
   loop {
-    for batch in Batch.all { plans[Int(batch)].take_turn(edit game, batch) }
+    take_turn(plans, edit game)
     if game.day >= final_day { return game.finish().tally }
     game.next_day()
   }
 }
 
-fn Plan.take_turn(self, edit game: Game, batch: Batch) {
-  bays = bays_of(batch)
+fn take_turn(plans: [Plan], edit game: Game) {
+  require plans.size == Batch.all.size
 
-  // When spares are short, bays that are down come first, and the rest wait for another day.
-  down = bays.filter(bay => game.is_down(bay))
-  due = bays.filter(bay => not game.is_down(bay) and @is_due(game.bays[bay], game.day))
+  // Bays that are down come first, so they get the spares, and their partners can then be swapped.
+  down = all_bays.filter(bay => game.is_down(bay))
+  due = all_bays.filter(bay => {
+    not game.is_down(bay) and plans[Int(batch_of(bay))].is_due(game.bays[bay], game.day)
+  })
+
   for bay in down + due {
-    game.swap(bay) catch _ { break }
+    game.swap(bay) catch _ { continue }  // It's tried again tomorrow.
   }
 
-  @order_ahead(edit game, batch)
+  for batch in Batch.all { plans[Int(batch)].order_ahead(edit game, batch) }
 }
 
 // The reserve, and a spare for each bay that's down, or is due by the time that an order can come.

@@ -3,7 +3,7 @@ import ./command { Days, Move }
 import ./game { Game, Quantity }
 import ./help
 import ./report
-import ./rules { Batch, Bay, batch_of, bay_label, last_day, max_stock }
+import ./rules { Batch, Bay, batch_of, bay_label, last_day, max_stock, partner_of }
 import ./view
 import ./world { Seed, World }
 
@@ -89,8 +89,12 @@ fn order(edit game: Game, batch: Batch, quantity: Quantity) -> Text {
 fn swap_bay(edit game: Game, bay: Bay) -> Text {
   removed = game.bays[bay]
   had_failed = game.is_down(bay)
-  game.swap(bay) catch _ {
-    return refusal("There's no spare of batch {batch_of(bay).letter} for bay {bay_label(bay)}.")
+  game.swap(bay) catch e {
+    return refusal(match e {
+      :last_copy => "Bay {bay_label(bay)} has the only working drive of its mirror. "
+        + "Swap bay {bay_label(partner_of(bay))} first."
+      :no_spare => "There's no spare of batch {batch_of(bay).letter} for bay {bay_label(bay)}."
+    })
   }
 
   view.swapped(game, bay, removed, had_failed)

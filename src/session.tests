@@ -214,10 +214,11 @@ test "a secret seed is revealed at the end, and replays the same game" {
   expect second.say("end") == ending.replace("which was secret", "which you chose")
 }
 
-test "help gives the lead times and prices, and its examples work" {
+test "help gives the rules, lead times and prices, and its examples work" {
   var session = playing(42)
   text = session.say("help")
   expect text.contains("A 3, B 5, C 8.") and text.contains("  data losses        500\n")
+  expect text.contains("You can't swap a working drive while its partner is down.")
 
   examples = text.lines().filter_map(line => line.cut_text("as in: ").1)
   expect examples.size == 2
