@@ -200,6 +200,20 @@ test "a player who only waits on seed 42 is far over par" {
   expect row(ending, "total")[1] == 5742 and ending.contains("\nScore: 17168 over par.")
 }
 
+const no_score = "No score: only a game that reaches day 120 is scored."
+
+test "a game that's ended at once has the curves and both sets of costs, but no score" {
+  ending = idle_game(1, 1, "end")
+  expect ending.contains("The true Weibull curves") and row(ending, "total") == [0, 20]
+  expect ending.lines().has(no_score) and not ending.contains("Score:")
+}
+
+test "a game that's ended a day early has no score either" {
+  ending = idle_game(1, 119, "end")
+  expect ending.starts_with("Game over on day 119 of 120.")
+  expect ending.lines().has(no_score) and not ending.contains("Score:")
+}
+
 test "a secret seed is revealed at the end, and replays the same game" {
   var first = Session.new()
   Random.below.answer_next(8_123_456_789_012)
