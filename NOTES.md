@@ -1,7 +1,7 @@
 # Notes
 
 ## Open questions
-- **Should a game that's ended early get a score?** Today it does, against the policy over the same days. The policy pays for spares that it never gets to use, so `new` and then `end` is never over par, and is under it on about 4 seeds in 10. The alternative is to reveal the curves but score only whole games.
+There are none.
 
 ## Rules that must always hold
 1. With the same seed, a drive fails on the same day, whatever I do and whatever I look at.
@@ -12,6 +12,7 @@
 6. I lose data when a drive fails while its mirror partner is down, and at no other time.
 7. Nothing that another player sends changes my game or stops it.
 8. No swap, mine or the policy's, ever takes out a working drive while its mirror partner is down. A swap is refused only for that, or for want of a spare, and a refused swap changes nothing.
+9. I get a score exactly when my game has reached day 120.
 
 ## Other rules
 - A drive is known by its batch, the day that it arrives and its place in that delivery, as in B17-2. An order on another day gets other drives, so the policy shares only the first drives' luck with the player.
@@ -25,13 +26,13 @@
 - An order is refused if it would arrive after day 120, or take a batch past 99 spares on the shelf and on order.
 - A warning on a spare shows in `racks` and when the spare is fitted. It doesn't stop a `wait`, and a `swap` still takes the oldest spare.
 - A `swap` of several bays serves each once, in the order that they're first named, and judges each when its turn comes. A mirror's only working drive gets just the refusal about the mirror, even if it has no spare either.
-- A `wait` always stops on day 120, and the next one ends the game. A game that's ended early is scored against the policy over the same days.
+- A `wait` always stops on day 120, and the next one ends the game. The report on a game that's ended early has the curves, and the policy's costs over the same days, with a "No score" line in place of the score.
 - Par uses the age, for each batch, with the lowest expected cost per day in the long run on the true curve. It has no hindsight, so a careful or lucky player can beat it. An age of 150 days or more, which no drive reaches in a game, is reported as "never".
 - Each day the policy replaces every failed drive that it can, in all batches, before any planned swap. A planned swap that's refused is tried again each day, and doesn't hold up the others.
 - The policy ignores warnings. It orders ahead for its planned swaps, and keeps a reserve for the failures that it expects during one lead time, plus one standard deviation.
 - A player may choose the seed, and such a game is practice. Any other game gets a secret seed.
 - Each game has one batch with a shape of 1.2 to 1.8, one of 2.5 to 4 and one of 5 to 8. The scales, of 45 to 60, 65 to 80 and 90 to 110 days, are dealt out separately.
 - Every reply but a goodbye ends with one line that starts with `[`. A line of more than 1,024 bytes, with its ending, is refused.
-- A game ends unscored with its connection, which is closed after two silent hours, or a minute of not taking replies. Beyond 1,000 players, a newcomer waits for a place.
+- A game ends with no report at `quit`, even on day 120, or with its connection, which is closed after two silent hours, or a minute of not taking replies. Beyond 1,000 players, a newcomer waits for a place.
 - There's no limit for each address, since a class may share one. So one client can take all 1,000 places.
 - A log that nobody reads never stops the games. Up to 1 MB of it is kept for later, and then lines are dropped, and one line says how many.

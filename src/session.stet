@@ -26,6 +26,9 @@ pub fn Session.answer(edit self, line: Str) -> Reply {
   claim if not was_playing and @game is none { World.new never called }
   claim if not was_playing { Game.next_day never called }
 
+  // A score is worked out exactly when the reply ends a game that had reached the last day.
+  claim (report.score called) == (@game is none and (old @game)?.day == last_day)
+
   typed = command.parse(line) catch e { return @refuse(e.advice) }
   lines = match typed {
     :nothing => ""

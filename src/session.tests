@@ -214,6 +214,16 @@ test "a game that's ended a day early has no score either" {
   expect ending.lines().has(no_score) and not ending.contains("Score:")
 }
 
+test "a report has a score exactly when its game reached day 120" {
+  set_time_limit(120s)
+  day = each(1..=120)
+  ending = idle_game(seed: day, final_day: day, closing: "end")
+  lines = ending.lines()
+  expect lines.count(line => line.starts_with("Score: ")) == Int(day == 120)
+  expect lines.count(line => line == no_score) == Int(day < 120)
+  expect lines.count(line => line.contains(" par")) == Int(day == 120)
+}
+
 test "a secret seed is revealed at the end, and replays the same game" {
   var first = Session.new()
   Random.below.answer_next(8_123_456_789_012)
