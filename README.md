@@ -1,6 +1,6 @@
 # Guess the Failing Drives
 
-A training game about when to replace disks. You run 24 simulated drives in mirrored pairs for 120 days. They come from three batches, each with its own hidden Weibull wear-out curve. Each day you see failures, warnings and spares, and you order, swap or wait. At the end the server reveals the curves, and scores your waste and losses against the best fixed-age policy for them.
+A training game about when to replace disks. You run 24 simulated drives in mirrored pairs for 120 days. They come from three batches, each with its own hidden Weibull wear-out curve. Each day you see failures, warnings and spares, and you order, swap or wait. At the end the server reveals the curves. If you reached day 120, it scores your waste and losses against the best fixed-age policy for them.
 
     stet build
     tmp/main --listen 127.0.0.1:7070
@@ -32,6 +32,7 @@ These are about the game's state. That the replies report it truly is only teste
 - Waste is the sum of the days that each drive had left when it was swapped early, and a failed drive adds none.
 - A mirror loses data once on the day that its last working drive fails, and on no other day.
 - When the policy orders, it brings its stock up to its reserve, plus a spare for each bay that's down or will be due by the delivery, and buys no more. The rest of its play is only tested.
+- A score is worked out exactly when a command finishes a game that has reached day 120. That the report then shows it is only tested, for each of the 120 days.
 
 These are about what's hidden:
 - The curves and a secret seed are unsealed only by the command that ends your game. No other command finishes a second game, or runs one ahead.

@@ -27,12 +27,13 @@ pub fn instructions() -> Text {
       order BATCH [N]  buy spares, as in: order A 2
       swap BAY...      fit the oldest spares, as in: swap 101 203
       wait [DAYS]      move on, stopping early at any news
-      end              finish now, and see the curves and your score
+      end              finish now, and see the curves and your costs
       quit             leave, which abandons the game
 
     Points that you pay for each of these (the fewer the better):
     {prices}
     A working drive that you swap wastes all the days that it had left.
+    Only a game that reaches day {last_day} is scored.
 
     """
 }

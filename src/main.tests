@@ -90,7 +90,7 @@ test "players who share a seed and play at once get what each would get alone" w
   moves = [("a 1", 101), ("b 3", 102), ("c 9", 103)]
   with_server(() => {
     alone = List.filled_by(3, i => play("alone-{i}", moves[i].0, moves[i].1))
-    expect Set.of(alone).size == 3 and alone.all(replies => replies.contains("Score: "))
+    expect Set.of(alone).size == 3 and alone.all(replies => replies.contains("No score: "))
 
     together = simulate(only: [], () => {
       tasks.map_index(3, i => play("together-{i}", moves[i].0, moves[i].1))

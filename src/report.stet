@@ -10,6 +10,14 @@ pub fn render(ending: Ending, was_seed_chosen: Bool) -> Text {
   plans = policy.best_plans(ending.truth)
   par = policy.play(ending.truth, plans, ending.day)
   origin = if was_seed_chosen { "which you chose" } else { "which was secret" }
+
+  // Over fewer days, the policy has paid for spares that it never gets to use.
+  verdict = if ending.day == last_day {
+    "Score: {score(ending.tally, par)}. Par is the policy's total, and lower is better."
+  } else {
+    "No score: only a game that reaches day {last_day} is scored."
+  }
+
   """
     Game over on day {ending.day} of {last_day}. The seed was {ending.truth.seed}, {origin}.
 
@@ -17,7 +25,7 @@ pub fn render(ending: Ending, was_seed_chosen: Bool) -> Text {
     {curves(ending.truth, plans)}
     Your costs, and those of a policy that swapped at those ages over the same days:
     {costs(ending.tally, par)}
-    Score: {score(ending.tally, par)}. Par is the policy's total, and lower is better.
+    {verdict}
     Type new {ending.truth.seed} to play this fleet again.
 
     """

@@ -40,20 +40,33 @@ test "the report reveals the curves, and sets the player's costs beside the poli
     data losses          500    0     0       0     0
     total                           647           510
 
-    Score: 137 over par. Par is the policy's total, and lower is better.
+    No score: only a game that reaches day 120 is scored.
     Type new 42 to play this fleet again.
 
     """
 }
 
+test "a whole game's report has its score below the totals" {
+  tally = Tally { ..idle, failures: 39, wasted_days: 29 }
+  expect render(ending(last_day, tally), was_seed_chosen: true).ends_with("""
+    total                          5879          5742
+
+    Score: 137 over par. Par is the policy's total, and lower is better.
+    Type new 42 to play this fleet again.
+
+    """)
+}
+
 test "a score can be under par, or level with it when nothing was spent" {
-  expect render(ending(21, idle), was_seed_chosen: true).contains("Score: 510 under par.")
+  expect render(ending(last_day, idle), was_seed_chosen: true).contains("Score: 5742 under par.")
   expect score(idle, idle) == "level with par"
 }
 
-test "a player with the policy's own costs is level with par, on whichever day the game ends" {
+test "the policy's costs are for the same days as the player's, and matching them is par" {
   day = each(1, 60, last_day - 1, last_day)
   truth = World.new(42).unseal()
   tally = policy.play(truth, policy.best_plans(truth), day)
-  expect render(ending(day, tally), was_seed_chosen: true).contains("Score: level with par.")
+  text = render(ending(day, tally), was_seed_chosen: true)
+  expect text.contains(costs(tally, tally))
+  expect text.contains("Score: level with par.") == (day == last_day)
 }

@@ -243,6 +243,7 @@ test "help gives the rules, lead times and prices, and its examples work" {
   text = session.say("help")
   expect text.contains("A 3, B 5, C 8.") and text.contains("  data losses        500\n")
   expect text.contains("You can't swap a working drive while its partner is down.")
+  expect text.contains("Only a game that reaches day 120 is scored.")
 
   examples = text.lines().filter_map(line => line.cut_text("as in: ").1)
   expect examples.size == 2

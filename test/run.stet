@@ -6,6 +6,7 @@ import settings
 import tasks
 
 const final_score = "\nScore: "
+const early_end = "\nNo score: "
 
 fn check(condition: Bool, expectation: Str) {
   if not condition { panic("expected that {expectation}") }
@@ -43,7 +44,7 @@ fn play_largest_game(port: net.Port) {
   check(replies.contains(final_score), "the largest game is scored")
 }
 
-// Scoring is the slowest command. If the flood's lines were answered first, they'd all be done by
+// Ending is the slowest command. If the flood's lines were answered first, they'd all be done by
 // the time that the other player got a reply.
 fn play_beside_a_flood(port: net.Port) {
   flooder = net.connect("127.0.0.1", port)
@@ -53,11 +54,11 @@ fn play_beside_a_flood(port: net.Port) {
 
   (flood_done, player_done) = tasks.all(
     () => {
-      check(read_to_end(flooder).count(final_score) > 2900, "the flood is answered")
+      check(read_to_end(flooder).count(early_end) > 2900, "the flood is answered")
       Clock.monotonic()
     },
     () => {
-      check(converse(port, "new\nwait\nend").contains(final_score), "a newcomer can play")
+      check(converse(port, "new\nwait\nend").contains(early_end), "a newcomer can play")
       Clock.monotonic()
     },
   )
@@ -81,7 +82,7 @@ fn send_without_reading(port: net.Port) {
   })
 
   check(not is_all_sent, "the server stops reading")
-  check(converse(port, "new\nend").contains(final_score), "others can still play")
+  check(converse(port, "new\nend").contains(early_end), "others can still play")
 }
 
 fn play_with_a_full_house(port: net.Port) {
