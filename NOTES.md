@@ -13,6 +13,7 @@ There are none.
 7. Nothing that another player sends changes my game or stops it.
 8. No swap, mine or the policy's, ever takes out a working drive while its mirror partner is down. A swap is refused only for that, or for want of a spare, and a refused swap changes nothing.
 9. I get a score exactly when my game has reached day 120.
+10. My report says truly whether this game's seed was chosen or secret.
 
 ## Other rules
 - A drive is known by its batch, the day that it arrives and its place in that delivery, as in B17-2. An order on another day gets other drives, so the policy shares only the first drives' luck with the player.

@@ -33,6 +33,7 @@ These are about the game's state. That the replies report it truly is only teste
 - A mirror loses data once on the day that its last working drive fails, and on no other day.
 - When the policy orders, it brings its stock up to its reserve, plus a spare for each bay that's down or will be due by the delivery, and buys no more. The rest of its play is only tested.
 - A score is worked out exactly when a command finishes a game that has reached day 120. That the report then shows it is only tested, for each of the 120 days.
+- The report is told that the seed was secret exactly when the server drew one for this game, whatever games came before. Its words for that are only tested.
 
 These are about what's hidden:
 - The curves and a secret seed are unsealed only by the command that ends your game. No other command finishes a second game, or runs one ahead.

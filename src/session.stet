@@ -29,6 +29,14 @@ pub fn Session.answer(edit self, line: Str) -> Reply {
   // A score is worked out exactly when the reply ends a game that had reached the last day.
   claim (report.score called) == (@game is none and (old @game)?.day == last_day)
 
+  // The report is told that the seed was chosen exactly when this game didn't draw a secret one.
+  claim if not was_playing and @game is not none {
+    @was_seed_chosen == (Game.with_secret_seed never called)
+  }
+
+  claim if was_playing and @game is not none { @was_seed_chosen == old @was_seed_chosen }
+  claim before report.render(_, was_seed_chosen) { was_seed_chosen == old @was_seed_chosen }
+
   typed = command.parse(line) catch e { return @refuse(e.advice) }
   lines = match typed {
     :nothing => ""

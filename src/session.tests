@@ -238,6 +238,28 @@ test "a secret seed is revealed at the end, and replays the same game" {
   expect second.say("end") == ending.replace("which was secret", "which you chose")
 }
 
+test "each report on one connection says whether its own seed was chosen or secret" {
+  var session = Session.new()
+  for is_chosen in [each(true, false), each(true, false), each(true, false)] {
+    (opening, stray, origin) = if is_chosen {
+      ("new 42", "new", ", which you chose.\n")
+    } else {
+      ("new", "new 42", ", which was secret.\n")
+    }
+
+    _ = session.say(opening)
+    expect session.say(stray).starts_with("Sorry: You're in a game.")
+    expect session.say("end").contains(origin)
+  }
+}
+
+test "a secret game after a chosen one is reported as secret" {
+  var session = playing(42)
+  expect session.say("end").contains("which you chose")
+  _ = session.say("new")
+  expect session.say("end").contains("which was secret")
+}
+
 test "help gives the rules, lead times and prices, and its examples work" {
   var session = playing(42)
   text = session.say("help")
