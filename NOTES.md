@@ -11,9 +11,12 @@ There are none.
 5. My order arrives on exactly the day that I was told.
 6. I lose data when a drive fails while its mirror partner is down, and at no other time.
 7. Nothing that another player sends changes my game or stops it.
-8. No swap, mine or the policy's, ever takes out a working drive while its mirror partner is down. A swap is refused only for that, or for want of a spare, and a refused swap changes nothing.
+8. No swap, whether mine, a plan's or the policy's, ever takes out a working drive while its mirror partner is down. A swap is refused only for that, or for want of a spare, and a refused swap changes nothing.
 9. I get a score exactly when my game has reached day 120.
 10. My report says truly whether this game's seed was chosen or secret.
+11. A plan does only what I could have typed, and tells me all of it. Typing its swaps and orders myself, on the same days of the same seed, gives the same costs.
+12. If I set the policy's ages and reserves on day 1, and then only wait, I finish level with par, on every seed.
+13. Until my game ends, what a plan does and says depends only on what I've typed and could see.
 
 ## Other rules
 - A drive is known by its batch, the day that it arrives and its place in that delivery, as in B17-2. An order on another day gets other drives, so the policy shares only the first drives' luck with the player.
@@ -25,12 +28,19 @@ There are none.
 - A spare that dies on the shelf costs only its purchase price.
 - A warning stays until its drive fails or is swapped. A true one comes up to 10 days ahead.
 - An order is refused if it would arrive after day 120, or take a batch past 99 spares on the shelf and on order.
-- A warning on a spare shows in `racks` and when the spare is fitted. It doesn't stop a `wait`, and a `swap` still takes the oldest spare.
+- A warning on a spare shows in `racks` and when the spare is fitted. It doesn't stop a `wait`, even if a plan fits that spare on the way, and a swap still takes the oldest spare.
 - A `swap` of several bays serves each once, in the order that they're first named, and judges each when its turn comes. A mirror's only working drive gets just the refusal about the mirror, even if it has no spare either.
 - A `wait` always stops on day 120, and the next one ends the game. The report on a game that's ended early has the curves, and the policy's costs over the same days, with a "No score" line in place of the score.
 - Par uses the age, for each batch, with the lowest expected cost per day in the long run on the true curve. It has no hindsight, so a careful or lucky player can beat it. An age of 150 days or more, which no drive reaches in a game, is reported as "never".
 - Each day the policy replaces every failed drive that it can, in all batches, before any planned swap. A planned swap that's refused is tried again each day, and doesn't hold up the others.
 - The policy ignores warnings. It orders ahead for its planned swaps, and keeps a reserve for the failures that it expects during one lead time, plus one standard deviation.
+- A plan has an age of 1 to 149 or `never`, and a reserve of 0 to 8. Plans need a game, each game starts with none, and setting one is free.
+- Plans act once as each day closes, after whatever the player typed: on every day that a `wait` leaves, and on the day that `end` or `wait` finishes the game.
+- Plans do what the policy would with their figures, and never touch a batch without a plan. The player's own orders count as stock. What would be refused is skipped silently, and judged again the next day.
+- A drive is due from the day that it reaches the plan's age, counting its time on the shelf. A plan swaps a bay once a day at most, even if the spare that it fits is already due.
+- A `wait` stops for a new warning in any bay, a data loss and any news of a batch without a plan, and the player then acts before the plans do. A planned batch's deliveries, dead spares and failures don't stop it.
+- A `wait`'s reply starts with the plans' actions on the day that it leaves. Then comes each day passed that had news or actions, as "Day N.", its news and its actions, and then the day on which it stops. The actions of a game's final day come before the report.
+- In the report, "your age" is the last age that was set for the batch in this game, even if its plan was then turned off. "extra" compares it with the age under "swap at", even where that's a "never" that stands for 150 days or more. It's rounded to the nearest whole percent, and is never below 0%. Both are "-" for a batch that never had a plan.
 - A player may choose the seed, and such a game is practice. Any other game gets a secret seed.
 - Each game has one batch with a shape of 1.2 to 1.8, one of 2.5 to 4 and one of 5 to 8. The scales, of 45 to 60, 65 to 80 and 90 to 110 days, are dealt out separately.
 - Every reply but a goodbye ends with one line that starts with `[`. A line of more than 1,024 bytes, with its ending, is refused.
