@@ -66,6 +66,7 @@ Four assumptions would stop the server if they were false:
 | rules, tally | What every player knows: racks, lead times and prices |
 | world | What a seed decides: the sealed curves, and each drive's fate |
 | game | Days, orders and swaps |
+| plan | What a standing plan does each day |
 | policy | The best fixed-age policy |
 | command, session, view, help, report | One player's lines and replies |
 | server, main | The event loop |

@@ -1,13 +1,10 @@
 // The player's opponent: the best fixed-age policy for the true curves. It plays the same seed by
 // the same rules, and knows the curves, but not any drive's fate. It ignores warnings.
-import ./game { Game, Quantity }
-import ./rules { Batch, Bay, Charge, Day, all_bays, batch_of, last_day }
+import ./game { Game }
+import ./plan { Plan, bays_of, take_turn }
+import ./rules { Batch, Charge, Day, last_day }
 import ./tally { Tally }
-import ./world { Curve, Drive, Truth, max_starting_age }
-
-// What the policy does with one batch. With no `swap_age`, it runs every drive until it fails.
-// `reserve` is how many spares it keeps for failures, beyond those for its planned swaps.
-pub data Plan { swap_age: Int?, reserve: Int } where 0 <= reserve <= 8
+import ./world { Curve, Truth, max_starting_age }
 
 // No drive gets this old in a game.
 const oldest_age = last_day + max_starting_age
@@ -49,7 +46,7 @@ fn best_rates(curve: Curve) -> Rates {
 
 pub fn best_plan(batch: Batch, curve: Curve) -> Plan {
   best = best_rates(curve)
-  bays = all_bays.count(bay => batch_of(bay) == batch)
+  bays = bays_of(batch).size
 
   // The reserve covers the failures that are expected while an order is on its way, and one
   // standard deviation more.
@@ -77,52 +74,4 @@ pub fn play(truth: Truth, plans: [Plan], final_day: Day) -> Tally {
     if game.day >= final_day { return game.finish().tally }
     game.next_day()
   }
-}
-
-fn take_turn(plans: [Plan], edit game: Game) {
-  require plans.size == Batch.all.size
-
-  // Bays that are down come first, so they get the spares, and their partners can then be swapped.
-  down = all_bays.filter(bay => game.is_down(bay))
-  due = all_bays.filter(bay => {
-    not game.is_down(bay) and plans[Int(batch_of(bay))].is_due(game.bays[bay], game.day)
-  })
-
-  for bay in down + due {
-    game.swap(bay) catch _ { continue }  // It's tried again tomorrow.
-  }
-
-  for batch in Batch.all { plans[Int(batch)].order_ahead(edit game, batch) }
-}
-
-// The reserve, and a spare for each bay that's down, or is due by the time that an order can come.
-spec fn Plan.spares_needed(self, game: Game, batch: Batch) -> Int {
-  arrival = game.day + batch.lead_days
-  @reserve + bays_of(batch).count(bay => {
-    game.is_down(bay) or (@swap_age is some(age) and game.bays[bay].arrives_on + age <= arrival)
-  })
-}
-
-fn Plan.order_ahead(self, edit game: Game, batch: Batch) {
-  // It buys all that it will need, and no more.
-  claim if game.day + batch.lead_days <= last_day {
-    game.stock_size(batch) == max((old game).stock_size(batch), @spares_needed(old game, batch))
-  } else {
-    identical(game, old game)
-  }
-
-  claim Game.order never failed
-
-  bays = bays_of(batch)
-  arrival = game.day + batch.lead_days
-  needed = @reserve + bays.count(bay => game.is_down(bay) or @is_due(game.bays[bay], arrival))
-  if arrival <= last_day and Quantity.of(needed - game.stock_size(batch)) is some(quantity) {
-    _ = game.order(batch, quantity) catch _ { panic("a small order that's in time is accepted") }
-  }
-}
-
-fn bays_of(batch: Batch) -> List<Bay> { all_bays.filter(bay => batch_of(bay) == batch) }
-
-fn Plan.is_due(self, drive: Drive, day: Size) -> Bool {
-  @swap_age is some(age) and day - drive.arrives_on >= age
 }

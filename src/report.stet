@@ -1,7 +1,8 @@
 // What a player is shown when the game is over.
 import unicode
 import ./game { Ending }
-import ./policy { Plan }
+import ./plan { Plan }
+import ./policy
 import ./rules { Batch, Charge, last_day }
 import ./tally { Tally }
 import ./world { Truth }

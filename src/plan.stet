@@ -1,0 +1,56 @@
+// A standing plan for a batch, and what it does each day. It knows nothing of the curves.
+import ./game { Game, Quantity }
+import ./rules { Batch, Bay, all_bays, batch_of, last_day }
+import ./world { Drive }
+
+// What to do with one batch. With no `swap_age`, it runs every drive until it fails.
+// `reserve` is how many spares it keeps for failures, beyond those for its planned swaps.
+pub data Plan { swap_age: Int?, reserve: Int } where 0 <= reserve <= 8
+
+pub fn take_turn(plans: [Plan], edit game: Game) {
+  require plans.size == Batch.all.size
+
+  // Bays that are down come first, so they get the spares, and their partners can then be swapped.
+  down = all_bays.filter(bay => game.is_down(bay))
+  due = all_bays.filter(bay => {
+    not game.is_down(bay) and plans[Int(batch_of(bay))].is_due(game.bays[bay], game.day)
+  })
+
+  for bay in down + due {
+    game.swap(bay) catch _ { continue }  // It's tried again tomorrow.
+  }
+
+  for batch in Batch.all { plans[Int(batch)].order_ahead(edit game, batch) }
+}
+
+// The reserve, and a spare for each bay that's down, or is due by the time that an order can come.
+spec fn Plan.spares_needed(self, game: Game, batch: Batch) -> Int {
+  arrival = game.day + batch.lead_days
+  @reserve + bays_of(batch).count(bay => {
+    game.is_down(bay) or (@swap_age is some(age) and game.bays[bay].arrives_on + age <= arrival)
+  })
+}
+
+fn Plan.order_ahead(self, edit game: Game, batch: Batch) {
+  // It buys all that it will need, and no more.
+  claim if game.day + batch.lead_days <= last_day {
+    game.stock_size(batch) == max((old game).stock_size(batch), @spares_needed(old game, batch))
+  } else {
+    identical(game, old game)
+  }
+
+  claim Game.order never failed
+
+  bays = bays_of(batch)
+  arrival = game.day + batch.lead_days
+  needed = @reserve + bays.count(bay => game.is_down(bay) or @is_due(game.bays[bay], arrival))
+  if arrival <= last_day and Quantity.of(needed - game.stock_size(batch)) is some(quantity) {
+    _ = game.order(batch, quantity) catch _ { panic("a small order that's in time is accepted") }
+  }
+}
+
+pub fn bays_of(batch: Batch) -> List<Bay> { all_bays.filter(bay => batch_of(bay) == batch) }
+
+fn Plan.is_due(self, drive: Drive, day: Size) -> Bool {
+  @swap_age is some(age) and day - drive.arrives_on >= age
+}
