@@ -1,26 +1,45 @@
 // A standing plan for a batch, and what it does each day. It knows nothing of the curves.
 import ./game { Game, Quantity }
-import ./rules { Batch, Bay, all_bays, batch_of, last_day }
+import ./rules { Batch, Bay, Day, all_bays, batch_of, last_day }
 import ./world { Drive }
 
 // What to do with one batch. With no `swap_age`, it runs every drive until it fails.
 // `reserve` is how many spares it keeps for failures, beyond those for its planned swaps.
 pub data Plan { swap_age: Int?, reserve: Int } where 0 <= reserve <= 8
 
-pub fn take_turn(plans: [Plan], edit game: Game) {
-  require plans.size == Batch.all.size
+// Each batch's plan, if it has one.
+pub type Plans = [Plan?; 3]
 
+pub const no_plans: Plans = [none, none, none]
+
+// Something that a plan did.
+pub type Action =
+  | swap(bay: Bay, removed: Drive, had_failed: Bool)
+  | order(batch: Batch, quantity: Quantity, arrival: Day)
+
+// Carries out the plans for today, and returns what they did, in order.
+pub fn take_turn(plans: Plans, edit game: Game) -> List<Action> {
   // Bays that are down come first, so they get the spares, and their partners can then be swapped.
-  down = all_bays.filter(bay => game.is_down(bay))
+  down = all_bays.filter(bay => plans[Int(batch_of(bay))] is not none and game.is_down(bay))
   due = all_bays.filter(bay => {
-    not game.is_down(bay) and plans[Int(batch_of(bay))].is_due(game.bays[bay], game.day)
+    plans[Int(batch_of(bay))] is some(plan)
+      and plan.is_due(game.bays[bay], game.day)
+      and not game.is_down(bay)
   })
 
+  var actions = List<Action>()
   for bay in down + due {
+    action = Action.swap(bay, removed: game.bays[bay], had_failed: game.is_down(bay))
     game.swap(bay) catch _ { continue }  // It's tried again tomorrow.
+    actions.push(action)
   }
 
-  for batch in Batch.all { plans[Int(batch)].order_ahead(edit game, batch) }
+  for batch in Batch.all {
+    plan = plans[Int(batch)] else continue
+    if plan.order_ahead(edit game, batch) is some(action) { actions.push(action) }
+  }
+
+  actions
 }
 
 // The reserve, and a spare for each bay that's down, or is due by the time that an order can come.
@@ -31,7 +50,7 @@ spec fn Plan.spares_needed(self, game: Game, batch: Batch) -> Int {
   })
 }
 
-fn Plan.order_ahead(self, edit game: Game, batch: Batch) {
+fn Plan.order_ahead(self, edit game: Game, batch: Batch) -> Action? {
   // It buys all that it will need, and no more.
   claim if game.day + batch.lead_days <= last_day {
     game.stock_size(batch) == max((old game).stock_size(batch), @spares_needed(old game, batch))
@@ -44,9 +63,10 @@ fn Plan.order_ahead(self, edit game: Game, batch: Batch) {
   bays = bays_of(batch)
   arrival = game.day + batch.lead_days
   needed = @reserve + bays.count(bay => game.is_down(bay) or @is_due(game.bays[bay], arrival))
-  if arrival <= last_day and Quantity.of(needed - game.stock_size(batch)) is some(quantity) {
-    _ = game.order(batch, quantity) catch _ { panic("a small order that's in time is accepted") }
-  }
+  if arrival > last_day { return none }
+  quantity = try Quantity.of(needed - game.stock_size(batch))
+  day = game.order(batch, quantity) catch _ { panic("a small order that's in time is accepted") }
+  :order(batch, quantity, day)
 }
 
 pub fn bays_of(batch: Batch) -> List<Bay> { all_bays.filter(bay => batch_of(bay) == batch) }

@@ -70,7 +70,7 @@ pub fn play(truth: Truth, plans: [Plan], final_day: Day) -> Tally {
 
   var game = Game.new(truth.seed)
   loop {
-    take_turn(plans, edit game)
+    _ = take_turn([plans[0], plans[1], plans[2]], edit game)
     if game.day >= final_day { return game.finish().tally }
     game.next_day()
   }

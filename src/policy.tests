@@ -1,5 +1,6 @@
 import ./game { Retired }
 import ./model { Model }
+import ./plan { Plans }
 import ./world { Seed, World }
 
 fn best_age(shape_tenths: Int, scale_days: Int) -> Int? {
@@ -65,15 +66,17 @@ test "in real games, the best ages beat swapping sooner, later or never" {
 }
 
 // The other batches run until they fail, with spares enough that they hold up no planned swap.
-fn only_for(batch: Batch, plan: Plan) -> List<Plan> {
-  Batch.all.map(each => if each == batch { plan } else { Plan { swap_age: none, reserve: 8 } })
+fn only_for(batch: Batch, plan: Plan) -> Plans {
+  var plans: Plans = [Plan { swap_age: none, reserve: 8 }; 3]
+  plans[Int(batch)] = plan
+  plans
 }
 
 test "the policy swaps a drive on the day that it reaches the age" {
   plans = only_for(:a, Plan { swap_age: 33, reserve: 4 })
   var game = Game.new(1)
   while game.day < last_day {
-    take_turn(plans, edit game)
+    _ = take_turn(plans, edit game)
     game.next_day()
   }
 
@@ -88,7 +91,7 @@ test "a failed drive of a later batch is replaced in time for its partner's plan
   while game.day < 6 { game.next_day() }
   expect game.is_down(23) and not game.is_down(22)
 
-  take_turn(only_for(:b, Plan { swap_age: 1, reserve: 0 }), edit game)
+  _ = take_turn(only_for(:b, Plan { swap_age: 1, reserve: 0 }), edit game)
   expect not game.is_down(23) and game.early_swaps.size == 8
 }
 
@@ -101,13 +104,13 @@ test "a planned swap that's refused holds up no other, and is made once the part
   while game.day < 6 { game.next_day() }
   first_drives = game.bays
 
-  take_turn(plans, edit game)
+  _ = take_turn(plans, edit game)
   expect bays_of(:a).filter(bay => game.bays[bay] == first_drives[bay]) == [9]
 
   while game.day < 14 {
     expect game.is_down(8) and game.bays[9] == first_drives[9]
     game.next_day()
-    take_turn(plans, edit game)
+    _ = take_turn(plans, edit game)
   }
 
   expect not game.is_down(8)
@@ -200,7 +203,7 @@ test "with no reserve, it still has a spare on the day of each planned swap" {
     var game = Game.new(seed)
     while game.day < last_day
         and (game.failures + game.dead_spares).all(dead => dead.drive.batch != batch) {
-      take_turn(plans, edit game)
+      _ = take_turn(plans, edit game)
       game.next_day()
     }
 
