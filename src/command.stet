@@ -1,5 +1,6 @@
 // What a player can type.
 import ./game { Quantity }
+import ./plan { Plan, max_reserve, max_swap_age }
 import ./rules { Batch, Bay, all_bays, bay_label, last_day, max_stock }
 import ./world { Seed }
 
@@ -12,6 +13,8 @@ pub type Move =
   | history
   | order(Batch, Quantity)
   | swap(List<Bay>)
+  | plans
+  | set_plan(Batch, Plan?)
   | wait(Days)
   | end
 
@@ -19,6 +22,9 @@ pub type Days = Int where 1 <= it <= last_day
 
 // The advice never repeats the line, which may hold a terminal's control codes.
 pub data BadCommand { advice: Text }
+
+const order_example = "order A 2"
+const plan_example = "plan A 40 2"
 
 pub fn parse(line: Str) -> Command fails BadCommand {
   lowered = line.lower_ascii()
@@ -32,12 +38,23 @@ pub fn parse(line: Str) -> Command fails BadCommand {
     ["status"] => :play(:status)
     ["racks"] => :play(:racks)
     ["history"] => :play(:history)
-    ["order", batch] => :play(:order(parse_batch(batch), 1))
-    ["order", batch, count] =>
-      :play(:order(parse_batch(batch), parse_number("The number of drives", count, 1, max_stock)))
-    ["order", ..] => fail BadCommand { advice: "Name a batch and a number, as in: order A 2" }
+    ["order", batch] => :play(:order(parse_batch(batch, order_example), 1))
+    ["order", batch, count] => :play(
+      :order(
+        parse_batch(batch, order_example),
+        parse_number("The number of drives", count, 1, max_stock),
+      )
+    )
+    ["order", ..] => fail BadCommand { advice: "Name a batch and a number, as in: {order_example}" }
     ["swap"] => fail BadCommand { advice: "Name the bays, as in: swap 101 203" }
     ["swap", ..] => :play(:swap(parse_bays(words[1..])))
+    ["plan"] => :play(:plans)
+    ["plan", batch, "off"] => :play(:set_plan(parse_batch(batch, "plan A off"), none))
+    ["plan", batch, age, keep] =>
+      :play(:set_plan(parse_batch(batch, plan_example), parse_plan(age, keep)))
+    ["plan", ..] => fail BadCommand {
+      advice: "Name a batch, and then off, or an age and the spares to keep, as in: {plan_example}",
+    }
     ["wait"] => :play(:wait(1))
     ["wait", days] => :play(:wait(parse_number("The number of days", days, 1, last_day)))
     ["end"] => :play(:end)
@@ -52,8 +69,18 @@ fn parse_number(subject: Str, word: Str, low: Int, high: Int) -> Int fails BadCo
   fail BadCommand { advice: "{subject} has to be a whole number from {low} to {high}." }
 }
 
-fn parse_batch(word: Str) -> Batch fails BadCommand {
-  Batch.from_name(word) else fail BadCommand { advice: "A batch is A, B or C, as in: order A 2" }
+fn parse_batch(word: Str, example: Str) -> Batch fails BadCommand {
+  Batch.from_name(word) else fail BadCommand { advice: "A batch is A, B or C, as in: {example}" }
+}
+
+fn parse_plan(age: Str, keep: Str) -> Plan fails BadCommand {
+  swap_age: Int? = if age == "never" {
+    none
+  } else {
+    parse_number("An age other than never", age, 1, max_swap_age)
+  }
+
+  Plan { swap_age, reserve: parse_number("The number of spares to keep", keep, 0, max_reserve) }
 }
 
 // A bay that's named twice is only swapped once, so that a slip doesn't throw away a new drive.

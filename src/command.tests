@@ -33,3 +33,27 @@ test "a bad batch, quantity or bay refuses the whole line" {
   )
   expect parse(line) fails BadCommand { .. }
 }
+
+test "a plan has an age or never, and a reserve, up to their limits" {
+  expect parse("plan") == :play(:plans)
+  expect parse("plan a 1 0") == :play(:set_plan(:a, Plan { swap_age: 1, reserve: 0 }))
+  expect parse("plan B 149 8") == :play(:set_plan(:b, Plan { swap_age: 149, reserve: 8 }))
+  expect parse("PLAN C NEVER 1") == :play(:set_plan(:c, Plan { swap_age: none, reserve: 1 }))
+  expect parse("plan c Off") == :play(:set_plan(:c, none))
+}
+
+test "any other plan is refused" {
+  line = each(
+    "plan a",
+    "plan off",
+    "plan d off",
+    "plan a never",
+    "plan a off 1",
+    "plan a -1 1",
+    "plan a 40.5 1",
+    "plan a 40 -1",
+    "plan a 40 never",
+    "plan a 40 2 1",
+  )
+  expect parse(line) fails BadCommand { .. }
+}

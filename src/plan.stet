@@ -1,11 +1,16 @@
 // A standing plan for a batch, and what it does each day. It knows nothing of the curves.
 import ./game { Game, Quantity }
 import ./rules { Batch, Bay, Day, all_bays, batch_of, last_day }
-import ./world { Drive }
+import ./world { Drive, max_starting_age }
+
+// No drive gets older than this in a game.
+pub const max_swap_age = last_day + max_starting_age - 1
+
+pub const max_reserve = 8
 
 // What to do with one batch. With no `swap_age`, it runs every drive until it fails.
 // `reserve` is how many spares it keeps for failures, beyond those for its planned swaps.
-pub data Plan { swap_age: Int?, reserve: Int } where 0 <= reserve <= 8
+pub data Plan { swap_age: Int?, reserve: Int } where 0 <= reserve <= max_reserve
 
 // Each batch's plan, if it has one.
 pub type Plans = [Plan?; 3]

@@ -1,13 +1,10 @@
 // The player's opponent: the best fixed-age policy for the true curves. It plays the same seed by
 // the same rules, and knows the curves, but not any drive's fate. It ignores warnings.
 import ./game { Game }
-import ./plan { Plan, bays_of, take_turn }
-import ./rules { Batch, Charge, Day, last_day }
+import ./plan { Plan, bays_of, max_reserve, max_swap_age, take_turn }
+import ./rules { Batch, Charge, Day }
 import ./tally { Tally }
-import ./world { Curve, Truth, max_starting_age }
-
-// No drive gets this old in a game.
-const oldest_age = last_day + max_starting_age
+import ./world { Curve, Truth }
 
 // No curve leaves one drive in a million million alive at this age.
 const ages_counted = 2000
@@ -51,10 +48,11 @@ pub fn best_plan(batch: Batch, curve: Curve) -> Plan {
   // The reserve covers the failures that are expected while an order is on its way, and one
   // standard deviation more.
   failures = best.failures_per_day * F64(bays) * F64(batch.lead_days)
-  reserve = (failures + failures.sqrt()).round().to_int(0, 8) else panic("no curve needs more")
+  reserve =
+    (failures + failures.sqrt()).round().to_int(0, max_reserve) else panic("no curve needs more")
 
   // An age that no drive reaches in a game is the same as never.
-  swap_age: Int? = if best.swap_age is some(age) and age < oldest_age { age } else { none }
+  swap_age: Int? = if best.swap_age is some(age) and age <= max_swap_age { age } else { none }
   Plan { swap_age, reserve }
 }
 

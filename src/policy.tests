@@ -1,6 +1,7 @@
 import ./game { Retired }
 import ./model { Model }
 import ./plan { Plans }
+import ./rules { last_day }
 import ./world { Seed, World }
 
 fn best_age(shape_tenths: Int, scale_days: Int) -> Int? {

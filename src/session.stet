@@ -2,6 +2,7 @@
 import ./command { Days, Move }
 import ./game { Game, Quantity }
 import ./help
+import ./plan { Plan, Plans, no_plans }
 import ./report
 import ./rules { Batch, Bay, batch_of, bay_label, last_day, max_stock, partner_of }
 import ./view
@@ -9,7 +10,7 @@ import ./world { Seed, World }
 
 pub data Reply { text: Text, is_last: Bool = false }
 
-pub type Session { game: Game?, was_seed_chosen: Bool = false }
+pub type Session { game: Game?, was_seed_chosen: Bool = false, plans: Plans = no_plans }
 
 pub fn Session.new() -> Session { Session { game: none } }
 
@@ -69,6 +70,7 @@ fn Session.start(edit self, chosen_seed: Seed?) -> Text {
   text = "New game, with {heading}. Each row is a mirror.\n{view.racks(game)}"
   @game = take game
   @was_seed_chosen = chosen_seed is not none
+  @plans = no_plans
   text
 }
 
@@ -80,6 +82,8 @@ fn Session.play(edit self, move: Move) -> Text {
     :history => view.history(game)
     :order(batch, quantity) => order(edit game, batch, quantity)
     :swap(bays) => bays.map(bay => swap_bay(edit game, bay)).join("")
+    :plans => view.plan_lines(@plans)
+    :set_plan(batch, plan) => @set_plan(batch, plan)
     :wait(days) if game.day < last_day => wait(edit game, days)
     :wait(_) | :end => @finish()
   }
@@ -109,6 +113,11 @@ fn swap_bay(edit game: Game, bay: Bay) -> Text {
   }
 
   view.swapped(game, bay, removed, had_failed)
+}
+
+fn Session.set_plan(edit self, batch: Batch, plan: Plan?) -> Text {
+  @plans[Int(batch)] = plan
+  view.plan_line(batch, plan)
 }
 
 // Stops early at any news, and at the last day, so that the player always gets to act on it.

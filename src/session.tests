@@ -272,6 +272,61 @@ test "help gives the rules, lead times and prices, and its examples work" {
   for example in examples { expect not session.say(example).contains("Sorry") }
 }
 
+const day_1 = "[day 1 of 120 | spares A:1 B:1 C:1]\n"
+const unplanned = "Plan for A: none.\nPlan for B: none.\nPlan for C: none.\n"
+
+test "plans need a game, and each game starts with none" {
+  var session = Session.new()
+  for line in ["plan", "plan A 40 2", "plan A off"] {
+    expect session.say(line) == "Sorry: There's no game yet. Type new to start one.\n{no_game}"
+  }
+
+  _ = session.say("new 7")
+  expect session.say("plan A 40 2") == "Plan for A: swap at age 40, keep 2.\n{day_1}"
+  expect session.say("plan b never 1") == "Plan for B: no early swaps, keep 1.\n{day_1}"
+  _ = session.say("new 7")  // This is refused, so the plans stay.
+  expect session.say("plan") == """
+    Plan for A: swap at age 40, keep 2.
+    Plan for B: no early swaps, keep 1.
+    Plan for C: none.
+    {day_1}
+    """
+
+  _ = session.say("end")
+  _ = session.say("new 7")
+  expect session.say("plan") == unplanned + day_1
+}
+
+test "a bad plan is refused with advice, and changes nothing" {
+  bad_age = "An age other than never has to be a whole number from 1 to 149."
+  var session = playing(7)
+  _ = session.say("plan A 30 1")
+  before = session.say("plan")
+  for (line, advice) in [
+    ("plan A 0 1", bad_age),
+    ("plan A 150 1", bad_age),
+    ("plan A 40 9", "The number of spares to keep has to be a whole number from 0 to 8."),
+    (
+      "plan A 40",
+      "Name a batch, and then off, or an age and the spares to keep, as in: plan A 40 2",
+    ),
+    ("plan D 40 1", "A batch is A, B or C, as in: plan A 40 2"),
+  ] {
+    expect session.say(line) == "Sorry: {advice}\n{day_1}"
+    expect session.say("plan") == before
+  }
+}
+
+test "a plan can be replaced or turned off, and setting one is free" {
+  var session = playing(7)
+  _ = session.say("plan C 1 8")
+  _ = session.say("plan C 60 0")
+  expect session.say("plan").ends_with("Plan for C: swap at age 60, keep 0.\n{day_1}")
+  expect session.say("plan C off") == "Plan for C: none.\n{day_1}"
+  expect session.say("plan") == unplanned + day_1
+  expect player_counts(session.say("end")) == [0, 0, 0, 0, 0, 0]
+}
+
 type Step =
   | order(Batch, Quantity)
   | swap(Bay, Bay)

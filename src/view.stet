@@ -1,6 +1,7 @@
 // What a player is shown while the game is on. Each function returns whole lines.
 import unicode
 import ./game { Game, Retired }
+import ./plan { Plan, Plans }
 import ./rules { Batch, Bay, all_bays, batch_of, bay_label, last_day, partner_of }
 import ./world { Drive }
 
@@ -114,6 +115,16 @@ fn cells(game: Game, bay: Bay) -> List<Text> {
 pub fn swapped(game: Game, bay: Bay, removed: Drive, had_failed: Bool) -> Text {
   state = if had_failed { "failed" } else { "working" }
   "Bay {bay_label(bay)}: pulled {state} {serial(removed)}, fitted {spare(game, game.bays[bay])}.\n"
+}
+
+pub fn plan_line(batch: Batch, plan: Plan?) -> Text {
+  some(figures) = plan else return "Plan for {batch.letter}: none.\n"
+  swaps = if figures.swap_age is some(age) { "swap at age {age}" } else { "no early swaps" }
+  "Plan for {batch.letter}: {swaps}, keep {figures.reserve}.\n"
+}
+
+pub fn plan_lines(plans: Plans) -> Text {
+  Batch.all.map(batch => plan_line(batch, plans[Int(batch)])).join("")
 }
 
 // The evidence so far about each batch's curve, which includes the drives that haven't failed.
