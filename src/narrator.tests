@@ -4,6 +4,7 @@
 // session that matches it, byte for byte, has said what's true and nothing more.
 import unicode
 import ./model { Model }
+import ./plan { Plan }
 import ./rules { Batch }
 import ./world { Drive, Health, World }
 
@@ -13,6 +14,7 @@ pub type Narrator {
   bought: List<Drive>,  // Spares are listed in this order.
   failed_ages: List<(Batch, Int)> = [],
   swapped_ages: List<(Batch, Int)> = [],
+  plans: Map<Batch, Plan> = Map(),
 }
 
 pub fn Narrator.new(take world: World) -> Narrator {
@@ -143,18 +145,60 @@ pub fn Narrator.swap(edit self, bay: Int) -> Text {
   "Bay {label(bay)}: pulled {state} {serial(pulled)}, fitted {@spare(@model.bays[bay])}.\n"
 }
 
-pub fn Narrator.wait(edit self, days: Int) -> Text {
-  var news = ""
-  for _ in 0..days {
-    news = @next_day()
-    if @model.day == 120 {
-      return "Day 120. This is the last day: wait once more to finish.\n{news}{@status()}"
-    }
-
-    if not news.is_empty() { break }
+pub fn Narrator.plan(self, batch: Batch) -> Text {
+  words = match @plans.get(batch) {
+    none => "none"
+    some(Plan { swap_age: none, reserve }) => "no early swaps, keep {reserve}"
+    some(Plan { swap_age: some(age), reserve }) => "swap at age {age}, keep {reserve}"
   }
 
-  "Day {@model.day}.\n{news}{@status()}"
+  "Plan for {letter(batch)}: {words}.\n"
+}
+
+pub fn Narrator.set_plan(edit self, batch: Batch, plan: Plan?) -> Text {
+  if plan is some(figures) { @plans[batch] = figures } else { _ = @plans.swap_remove(batch) }
+  @plan(batch)
+}
+
+// Carries out the plans by hand, as a player would, and leaves out the refusals.
+pub fn Narrator.close_day(edit self) -> Text {
+  var failed = List<Int>(), due = List<Int>(), replies = List<Text>()
+  for bay, drive in @model.bays {
+    plan = @plans.get(drive.batch) else continue
+    if @model.is_down[bay] {
+      failed.push(bay)
+    } else if @age(drive) >= (plan.swap_age else 1000) {
+      due.push(bay)
+    }
+  }
+
+  for bay in failed + due { replies.push(@swap(bay)) }
+  for at, batch in Batch.all {
+    plan = @plans.get(batch) else continue
+    wanted = plan.reserve + List.filled_by(8, i => at + 3 * i).count(bay => {
+      @model.is_down[bay] or @model.age(bay) + [3, 5, 8][at] >= (plan.swap_age else 1000)
+    })
+
+    if wanted > @model.held(batch) { replies.push(@order(batch, wanted - @model.held(batch))) }
+  }
+
+  replies.filter(reply => not reply.starts_with("Sorry")).map(reply => "Plan: {reply}").join("")
+}
+
+pub fn Narrator.wait(edit self, days: Int) -> Text {
+  var told = @close_day(), news = ""
+  for night in 1..=days {
+    news = @next_day()
+    if @model.day == 120 {
+      return "{told}Day 120. This is the last day: wait once more to finish.\n{news}{@status()}"
+    }
+
+    if night == days or not news.is_empty() { break }
+    actions = @close_day()
+    if actions != "" { told.add("Day {@model.day}.\n{actions}") }
+  }
+
+  "{told}Day {@model.day}.\n{news}{@status()}"
 }
 
 // The news is whatever differs from last night.

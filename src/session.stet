@@ -2,7 +2,7 @@
 import ./command { Days, Move }
 import ./game { Game, Quantity }
 import ./help
-import ./plan { Plan, Plans, no_plans }
+import ./plan { Plan, Plans, no_plans, take_turn }
 import ./report
 import ./rules { Batch, Bay, batch_of, bay_label, last_day, max_stock, partner_of }
 import ./view
@@ -84,7 +84,7 @@ fn Session.play(edit self, move: Move) -> Text {
     :swap(bays) => bays.map(bay => swap_bay(edit game, bay)).join("")
     :plans => view.plan_lines(@plans)
     :set_plan(batch, plan) => @set_plan(batch, plan)
-    :wait(days) if game.day < last_day => wait(edit game, days)
+    :wait(days) if game.day < last_day => wait(edit game, @plans, days)
     :wait(_) | :end => @finish()
   }
 }
@@ -98,7 +98,7 @@ fn order(edit game: Game, batch: Batch, quantity: Quantity) -> Text {
     })
   }
 
-  "Ordered {quantity} of batch {batch.letter}, to arrive on day {arrival}.\n"
+  view.ordered(batch, quantity, arrival)
 }
 
 fn swap_bay(edit game: Game, bay: Bay) -> Text {
@@ -120,15 +120,29 @@ fn Session.set_plan(edit self, batch: Batch, plan: Plan?) -> Text {
   view.plan_line(batch, plan)
 }
 
+// The plans act after whatever the player typed today. Returns a line for each thing that they did.
+fn close_day(edit game: Game, plans: Plans) -> Text {
+  actions = take_turn(plans, edit game)
+  actions.map(action => view.plan_action(game, action)).join("")
+}
+
 // Stops early at any news, and at the last day, so that the player always gets to act on it.
-fn wait(edit game: Game, days: Days) -> Text {
+fn wait(edit game: Game, plans: Plans, days: Days) -> Text {
+  require game.day < last_day
+
   until = min(game.day + days, last_day)
-  var news = ""
-  while game.day < until and news.is_empty() {
+  var passed = close_day(edit game, plans)
+  loop {
     game.next_day()
     news = view.news(game)
-  }
+    if game.day >= until or not news.is_empty() { return passed + stopping_day(game, news) }
 
+    lines = close_day(edit game, plans)
+    if not lines.is_empty() { passed.add("Day {game.day}.\n{lines}") }
+  }
+}
+
+fn stopping_day(game: Game, news: Str) -> Text {
   reminder = if game.day == last_day {
     " This is the last day: wait once more to finish."
   } else {
@@ -141,6 +155,7 @@ fn wait(edit game: Game, days: Days) -> Text {
 fn Session.finish(edit self) -> Text {
   proved require @game is not none
 
-  game = @game.take() else panic("only a game can be finished")
-  report.render(game.finish(), @was_seed_chosen)
+  var game = @game.take() else panic("only a game can be finished")
+  actions = close_day(edit game, @plans)
+  actions + report.render(game.finish(), @was_seed_chosen)
 }

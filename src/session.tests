@@ -327,10 +327,54 @@ test "a plan can be replaced or turned off, and setting one is free" {
   expect player_counts(session.say("end")) == [0, 0, 0, 0, 0, 0]
 }
 
+test "a plan skips a swap that would be refused, and makes it once it can" {
+  var session = playing(7)
+  _ = session.say("plan B 28 0")
+  expect session.say("wait 5").starts_with("Day 2.\nFAILED: bay 308 (C0-24) at age 26.\nDown: ")
+  expect session.say("wait")
+    .starts_with("Plan: Ordered 1 of batch B, to arrive on day 7.\nDay 3.\n")
+  _ = session.say("swap 308")
+  expect session.say("wait").starts_with("""
+    Plan: Bay 307: pulled working B0-23, fitted B1-1 at age 2.
+    Plan: Ordered 1 of batch B, to arrive on day 8.
+    Day 4.
+
+    """)
+}
+
+test "the plans act on the day that a game is ended, before its report" {
+  var session = playing(7)
+  for line in ["plan A 26 2", "plan B 60 1", "plan B 30 1", "plan B off"] { _ = session.say(line) }
+  ending = session.say("end")
+  expect ending.starts_with("""
+    Plan: Bay 104: pulled working A0-4, fitted A1-1 at age 0.
+    Plan: Ordered 4 of batch A, to arrive on day 4.
+    Game over on day 1 of 120.
+    """)
+  expect row(ending, "total")[0] == 177 and ending.lines().has(no_score)
+}
+
+test "the player's own order counts as a plan's stock" {
+  var session = playing(7)
+  for line in ["order A 2", "plan A 27 2"] { _ = session.say(line) }
+  ending = session.say("end")
+  expect not ending.contains("Plan:") and row(ending, "total")[0] == 40
+}
+
+type Age = Int where 1 <= it <= 149
+type Keep = Int where 0 <= it <= 8
+
+fn plan_command(batch: Batch, age: Int?, keep: Int) -> Text {
+  "plan {letter(batch)} {age.map(days => "{days}") else "never"} {keep}"
+}
+
 type Step =
   | order(Batch, Quantity)
   | swap(Bay, Bay)
   | wait(Days)
+  | plan(Batch, Age?, Keep)
+  | plan_off(Batch)
+  | plans
   | status
   | racks
   | history
@@ -366,6 +410,12 @@ fn compare_with_narrator(seed: Seed, is_seed_chosen: Bool, steps: [Step]) -> Tex
         closing = "wait"
         break
       }
+      :plan(batch, age, keep) => (
+        plan_command(batch, age, keep),
+        narrator.set_plan(batch, Plan { swap_age: age, reserve: keep }),
+      )
+      :plan_off(batch) => ("plan {letter(batch)} off", narrator.set_plan(batch, none))
+      :plans => ("plan", Batch.all.map(batch => narrator.plan(batch)).join(""))
       :status => ("status", narrator.status())
       :racks => ("racks", narrator.racks())
       :history => ("history", narrator.history())
@@ -379,10 +429,11 @@ fn compare_with_narrator(seed: Seed, is_seed_chosen: Bool, steps: [Step]) -> Tex
     replies.add(reply)
   }
 
+  actions = narrator.close_day()
   var model = copy narrator.model
   model.close_day()
   ending = Ending { truth: World.new(seed).unseal(), day: model.day, tally: model.tally }
-  expect session.say(closing) == report.render(ending, is_seed_chosen) + no_game
+  expect session.say(closing) == actions + report.render(ending, is_seed_chosen) + no_game
   replies
 }
 
@@ -427,4 +478,34 @@ test "so are long games, which have every kind of news" {
   ] {
     expect replies.contains(phrase)
   }
+}
+
+// Plans come and go among the player's own moves, until the game is over.
+fn steps_with_plans(seed: Seed) -> List<Step> {
+  var rng = random.new(seed)
+  List.filled_by(400, _ => {
+    batch = Batch.all[rng.below(3)]
+    match rng.below(16) {
+      0 => :plan(batch, rng.between(1, 12), rng.below(9))
+      1 | 2 => :plan(batch, rng.between(13, 149), rng.below(3))
+      3 => :plan(batch, none, rng.below(9))
+      4 => :plan_off(batch)
+      5 => :plans
+      6 => :order(batch, rng.between(1, 4))
+      7 | 8 => :swap(rng.below(24), rng.below(24))
+      else => :wait(rng.between(1, 12))
+    }
+  })
+}
+
+test "so are long games with plans" {
+  set_time_limit(120s)
+  replies = List.filled_by(20, seed => compare_with_narrator(seed, true, steps_with_plans(seed)))
+  for phrase in ["pulled failed", "pulled working", "with a warning", "Ordered"] {
+    expect replies.join("")
+      .lines()
+      .any(line => line.starts_with("Plan: ") and line.contains(phrase))
+  }
+
+  expect replies.all(game => game.contains("This is the last day"))
 }

@@ -1,8 +1,8 @@
 // What a player is shown while the game is on. Each function returns whole lines.
 import unicode
 import ./game { Game, Retired }
-import ./plan { Plan, Plans }
-import ./rules { Batch, Bay, all_bays, batch_of, bay_label, last_day, partner_of }
+import ./plan { Action, Plan, Plans }
+import ./rules { Batch, Bay, Day, all_bays, batch_of, bay_label, last_day, partner_of }
 import ./world { Drive }
 
 // B17-2 is the second drive of batch B that arrived on day 17. The first drives all show day 0.
@@ -115,6 +115,18 @@ fn cells(game: Game, bay: Bay) -> List<Text> {
 pub fn swapped(game: Game, bay: Bay, removed: Drive, had_failed: Bool) -> Text {
   state = if had_failed { "failed" } else { "working" }
   "Bay {bay_label(bay)}: pulled {state} {serial(removed)}, fitted {spare(game, game.bays[bay])}.\n"
+}
+
+pub fn ordered(batch: Batch, quantity: Int, arrival: Day) -> Text {
+  "Ordered {quantity} of batch {batch.letter}, to arrive on day {arrival}.\n"
+}
+
+// Call it straight after the plans' turn, while each drive that they fitted is still in its bay.
+pub fn plan_action(game: Game, action: Action) -> Text {
+  "Plan: " + match action {
+    :swap(bay, removed, had_failed) => swapped(game, bay, removed, had_failed)
+    :order(batch, quantity, arrival) => ordered(batch, quantity, arrival)
+  }
 }
 
 pub fn plan_line(batch: Batch, plan: Plan?) -> Text {
