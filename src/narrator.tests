@@ -188,31 +188,37 @@ pub fn Narrator.close_day(edit self) -> Text {
 pub fn Narrator.wait(edit self, days: Int) -> Text {
   var told = @close_day(), news = ""
   for night in 1..=days {
-    news = @next_day()
+    (morning, batches) = @next_day()
+    news = morning
     if @model.day == 120 {
       return "{told}Day 120. This is the last day: wait once more to finish.\n{news}{@status()}"
     }
 
-    if night == days or not news.is_empty() { break }
+    if night == days or news.contains("WARNING") or news.contains("DATA LOST") { break }
+    if batches.any(batch => not @plans.has(batch)) { break }
     actions = @close_day()
-    if actions != "" { told.add("Day {@model.day}.\n{actions}") }
+    if news != "" or actions != "" { told.add("Day {@model.day}.\n{news}{actions}") }
   }
 
   "{told}Day {@model.day}.\n{news}{@status()}"
 }
 
-// The news is whatever differs from last night.
-fn Narrator.next_day(edit self) -> Text {
+// The news is whatever differs from last night. It comes with the batches that gained or lost a
+// drive.
+fn Narrator.next_day(edit self) -> (Text, List<Batch>) {
   before = @model
   @model.next_day(@world)
-  var news = ""
+  var news = "", batches = List<Batch>()
   for batch in Batch.all {
     count = before.orders.count(order => order == (batch, @model.day))
-    if count > 0 { news.add("Delivered: {count} of batch {letter(batch)}.\n") }
+    if count == 0 { continue }
+    batches.push(batch)
+    news.add("Delivered: {count} of batch {letter(batch)}.\n")
   }
 
   for drive in @bought.filter(drive => before.shelf.has(drive) and not @model.shelf.has(drive)) {
     @failed_ages.push((drive.batch, @age(drive)))
+    batches.push(drive.batch)
     news.add("Spare {serial(drive)} died on the shelf at age {@age(drive)}.\n")
   }
 
@@ -225,11 +231,12 @@ fn Narrator.next_day(edit self) -> Text {
     if is_down[bay] or not @model.is_down[bay] { continue }
     is_down[bay] = true
     @failed_ages.push((drive.batch, @age(drive)))
+    batches.push(drive.batch)
     news.add("FAILED: bay {@bay(bay)} at age {@age(drive)}.\n")
     if is_down[bay ^ 1] {
       news.add("DATA LOST: its mirror partner, bay {label(bay ^ 1)}, was down.\n")
     }
   }
 
-  news
+  (news, batches)
 }

@@ -5,7 +5,7 @@ import ./help
 import ./plan { Plan, Plans, no_plans, take_turn }
 import ./report
 import ./rules { Batch, Bay, batch_of, bay_label, last_day, max_stock, partner_of }
-import ./view
+import ./view { News }
 import ./world { Seed, World }
 
 pub data Reply { text: Text, is_last: Bool = false }
@@ -126,7 +126,16 @@ fn close_day(edit game: Game, plans: Plans) -> Text {
   actions.map(action => view.plan_action(game, action)).join("")
 }
 
-// Stops early at any news, and at the last day, so that the player always gets to act on it.
+// A plan sees to its own batch's stock and failures. Any other news is for the player.
+fn needs_player(item: News, plans: Plans) -> Bool {
+  match item.event {
+    :delivery | :dead_spare | :failure => plans[Int(item.batch)] is none
+    :warning | :data_loss => true
+  }
+}
+
+// Stops early at news that needs the player, and at the last day, so that the player always gets to
+// act on it before the plans do.
 fn wait(edit game: Game, plans: Plans, days: Days) -> Text {
   require game.day < last_day
 
@@ -135,9 +144,12 @@ fn wait(edit game: Game, plans: Plans, days: Days) -> Text {
   loop {
     game.next_day()
     news = view.news(game)
-    if game.day >= until or not news.is_empty() { return passed + stopping_day(game, news) }
+    morning = news.map(item => item.line).join("")
+    if game.day >= until or news.any(item => needs_player(item, plans)) {
+      return passed + stopping_day(game, morning)
+    }
 
-    lines = close_day(edit game, plans)
+    lines = morning + close_day(edit game, plans)
     if not lines.is_empty() { passed.add("Day {game.day}.\n{lines}") }
   }
 }

@@ -1,6 +1,7 @@
 import random
 import ./game { Ending }
 import ./narrator { Narrator, label, letter }
+import ./policy
 import ./rules { Charge }
 
 const no_game = "[no game | type new or help]\n"
@@ -361,6 +362,94 @@ test "the player's own order counts as a plan's stock" {
   expect not ending.contains("Plan:") and row(ending, "total")[0] == 40
 }
 
+test "a wait goes on past a planned batch's failure, and stops for a warning" {
+  var session = playing(7)
+  _ = session.say("plan C never 1")
+  reply = session.say("wait 10")
+  expect reply
+    == """
+      Day 2.
+      FAILED: bay 308 (C0-24) at age 26.
+      Plan: Bay 308: pulled failed C0-24, fitted C1-1 at age 1.
+      Plan: Ordered 1 of batch C, to arrive on day 10.
+      Day 8.
+      WARNING: bay 304 (B0-20) at age 12.
+
+      """
+      + session.say("status")
+  expect reply.ends_with("[day 8 of 120 | spares A:1 B:1 C:0]\n")
+  expect session.say("wait 10")
+    .starts_with("Day 10.\nDelivered: 1 of batch C.\nWARNING: bay 106 (C0-6) at age 24.\n")
+}
+
+test "one plan replaces a failed drive in time for another to swap its partner" {
+  var session = playing(7)
+  for line in ["plan B 28 0", "plan C never 0"] { _ = session.say(line) }
+  reply = session.say("wait 2")
+  expect reply
+    == """
+      Day 2.
+      FAILED: bay 308 (C0-24) at age 26.
+      Plan: Bay 308: pulled failed C0-24, fitted C1-1 at age 1.
+      Plan: Bay 307: pulled working B0-23, fitted B1-1 at age 1.
+      Plan: Ordered 1 of batch B, to arrive on day 7.
+      Day 3.
+
+      """
+      + session.say("status")
+  expect reply.ends_with("[day 3 of 120 | spares A:1 B:0 C:0]\n")
+}
+
+test "on the day that a wait stops, the player acts before the plans do" {
+  var session = playing(7)
+  _ = session.say("plan C never 0")
+  expect session.say("wait").starts_with("Day 2.\nFAILED: bay 308 (C0-24) at age 26.\nDown: 308")
+  expect session.say("swap 308").starts_with("Bay 308: pulled failed")
+  expect session.say("wait").starts_with("Day 3.\n")
+}
+
+// Sets the plans on day 1, and returns the reply to each `wait 120` until the game is over.
+fn waits_under(plans: [Text], seed: Seed) -> List<Text> {
+  var session = playing(seed), replies = List<Text>()
+  for line in plans { expect session.say(line).starts_with("Plan for ") }
+  while session.game is not none { replies.push(session.say("wait 120")) }
+  replies
+}
+
+test "the policy's figures are level with par, in a few waits" {
+  replies = waits_under(["plan A never 1", "plan B 58 1", "plan C 81 0"], 42)
+  for at, day in [19, 25, 28] { expect replies[at].contains("\n[day {day} of 120") }
+  expect replies.size == 24 and replies[22].contains("\n[day 120 of 120")
+  expect row(replies[23], "total") == [5742, 5742]
+  expect replies[23].contains("\nScore: level with par.")
+
+  on_seed_34 = waits_under(["plan A 75 0", "plan B 38 1", "plan C 85 2"], 34).join("")
+  expect row(on_seed_34, "total") == [6575, 6575]
+}
+
+test "they're level with par on any seed, however long each wait is" (seed: Seed, days: Days) {
+  set_time_limit(120s)
+  var session = playing(seed)
+  for at, plan in policy.best_plans(World.new(seed).unseal()) {
+    reply = session.say(plan_command(Batch.all[at], plan.swap_age, plan.reserve))
+    expect reply.starts_with("Plan for ")
+  }
+
+  while session.day() < last_day { _ = session.say("wait {days}") }
+  ending = session.say("wait")
+  expect player_counts(ending) == policy_counts(ending)
+  expect ending.contains("\nScore: level with par.")
+}
+
+test "one age for every batch is over par, and the plans still act on the last day" {
+  replies = waits_under(["plan A 55 2", "plan B 55 2", "plan C 55 2"], 42)
+  expect replies.size == 15 and replies[13].contains("\n[day 120 of 120")
+  ending = replies[14]
+  expect ending.starts_with("Plan: Bay 205: pulled working A65-1, fitted A109-1 at age 11.\n")
+  expect player_counts(ending) == [71, 42, 1611, 23, 1, 0]
+  expect row(ending, "total")[0] == 6911 and ending.contains("\nScore: 1169 over par.")
+}
+
 type Age = Int where 1 <= it <= 149
 type Keep = Int where 0 <= it <= 8
 
@@ -433,8 +522,9 @@ fn compare_with_narrator(seed: Seed, is_seed_chosen: Bool, steps: [Step]) -> Tex
   var model = copy narrator.model
   model.close_day()
   ending = Ending { truth: World.new(seed).unseal(), day: model.day, tally: model.tally }
-  expect session.say(closing) == actions + report.render(ending, is_seed_chosen) + no_game
-  replies
+  last_reply = session.say(closing)
+  expect last_reply == actions + report.render(ending, is_seed_chosen) + no_game
+  replies + last_reply
 }
 
 test "any play is told just what the narrator says" (
@@ -508,4 +598,33 @@ test "so are long games with plans" {
   }
 
   expect replies.all(game => game.contains("This is the last day"))
+}
+
+// The second player has no plans, and knows only what the first was told.
+test "typing the swaps and orders that a game told of gives the same news and costs" {
+  seed = each(0..10)
+  told = compare_with_narrator(seed, true, steps_with_plans(seed))
+  var session = playing(seed), replies = ""
+  for line in told.lines() {
+    action = line.trim_prefix("Plan: ")
+    typed = match action.words().list() {
+      ["Bay", bay, ..] => "swap {bay.trim_suffix(":")}"
+      ["Ordered", count, _, _, batch, ..] => "order {batch.trim_suffix(",")} {count}"
+      ["Day", day, ..] => {
+        replies.add(session.wait_until(day.trim_suffix(".").to_int() else panic("it's a number")))
+        continue
+      }
+      else => continue
+    }
+
+    expect session.say(typed).starts_with("{action}\n")
+  }
+
+  expect told.contains("\nPlan: ") and news_in(replies) == news_in(told)
+  expect player_counts(session.say("end")) == player_counts(told)
+}
+
+fn news_in(replies: Str) -> List<Str> {
+  openings = ["Delivered: ", "Spare ", "FAILED: ", "WARNING: ", "DATA LOST: "]
+  replies.lines().filter(line => openings.any(opening => line.starts_with(opening)))
 }

@@ -24,34 +24,47 @@ pub fn prompt(game: Game) -> Text {
   "[day {game.day} of {last_day} | spares {spares}]\n"
 }
 
-// What happened this morning, which is empty on a quiet day. Call it before the player acts.
-pub fn news(game: Game) -> Text {
-  var text = ""
+pub type Event = delivery | dead_spare | failure | warning | data_loss
+
+// One line of a morning's news, and what it's about.
+pub data News { event: Event, batch: Batch, line: Text }
+
+// What happened this morning, which is empty on a quiet day. Call it before the player or a plan
+// acts.
+pub fn news(game: Game) -> List<News> {
+  var items = List<News>()
   for batch in Batch.all {
     count = game.stock.count(drive => drive.batch == batch and drive.arrives_on == game.day)
-    if count > 0 { text.add("Delivered: {count} of batch {batch.letter}.\n") }
+    if count == 0 { continue }
+    line = "Delivered: {count} of batch {batch.letter}.\n"
+    items.push(News { event: :delivery, batch, line })
   }
 
   for dead in game.dead_spares {
     if dead.day != game.day { continue }
-    text.add("Spare {serial(dead.drive)} died on the shelf at age {dead.drive.age(dead.day)}.\n")
+    line = "Spare {serial(dead.drive)} died on the shelf at age {dead.drive.age(dead.day)}.\n"
+    items.push(News { event: :dead_spare, batch: dead.drive.batch, line })
   }
 
   for bay in all_bays {
     drive = game.bays[bay]
+    batch = batch_of(bay)
     subject = "bay {describe(game, bay)} at age {drive.age(game.day)}"
     match game.health(drive) {
-      :failed(day) if day == game.day => text.add("FAILED: {subject}.\n")
-      :warning(day) if day == game.day => text.add("WARNING: {subject}.\n")
+      :failed(day) if day == game.day =>
+        items.push(News { event: :failure, batch, line: "FAILED: {subject}.\n" })
+      :warning(day) if day == game.day =>
+        items.push(News { event: :warning, batch, line: "WARNING: {subject}.\n" })
       :failed(_) | :warning(_) | :healthy => {}
     }
 
     if game.lost_data_today(bay) {
-      text.add("DATA LOST: its mirror partner, bay {bay_label(partner_of(bay))}, was down.\n")
+      line = "DATA LOST: its mirror partner, bay {bay_label(partner_of(bay))}, was down.\n"
+      items.push(News { event: :data_loss, batch, line })
     }
   }
 
-  text
+  items
 }
 
 // What needs the player's attention now.
