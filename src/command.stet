@@ -1,6 +1,6 @@
 // What a player can type.
 import ./game { Quantity }
-import ./plan { Plan, max_reserve, max_swap_age }
+import ./plan { Plan, SwapAge, max_reserve, max_swap_age }
 import ./rules { Batch, Bay, all_bays, bay_label, last_day, max_stock }
 import ./world { Seed }
 
@@ -74,7 +74,7 @@ fn parse_batch(word: Str, example: Str) -> Batch fails BadCommand {
 }
 
 fn parse_plan(age: Str, keep: Str) -> Plan fails BadCommand {
-  swap_age: Int? = if age == "never" {
+  swap_age: SwapAge? = if age == "never" {
     none
   } else {
     parse_number("An age other than never", age, 1, max_swap_age)

@@ -4,7 +4,7 @@
 // session that matches it, byte for byte, has said what's true and nothing more.
 import unicode
 import ./model { Model }
-import ./plan { Plan }
+import ./plan { Plan, Plans }
 import ./rules { Batch }
 import ./world { Drive, Health, World }
 
@@ -15,6 +15,7 @@ pub type Narrator {
   failed_ages: List<(Batch, Int)> = [],
   swapped_ages: List<(Batch, Int)> = [],
   plans: Map<Batch, Plan> = Map(),
+  pub readonly last_plans: Plans = [none, none, none],
 }
 
 pub fn Narrator.new(take world: World) -> Narrator {
@@ -156,7 +157,13 @@ pub fn Narrator.plan(self, batch: Batch) -> Text {
 }
 
 pub fn Narrator.set_plan(edit self, batch: Batch, plan: Plan?) -> Text {
-  if plan is some(figures) { @plans[batch] = figures } else { _ = @plans.swap_remove(batch) }
+  if plan is some(figures) {
+    @plans[batch] = figures
+    @last_plans[Int(batch)] = figures
+  } else {
+    _ = @plans.swap_remove(batch)
+  }
+
   @plan(batch)
 }
 

@@ -6,11 +6,13 @@ import ./world { Drive, max_starting_age }
 // No drive gets older than this in a game.
 pub const max_swap_age = last_day + max_starting_age - 1
 
+pub type SwapAge = Int where 1 <= it <= max_swap_age
+
 pub const max_reserve = 8
 
 // What to do with one batch. With no `swap_age`, it runs every drive until it fails.
 // `reserve` is how many spares it keeps for failures, beyond those for its planned swaps.
-pub data Plan { swap_age: Int?, reserve: Int } where 0 <= reserve <= max_reserve
+pub data Plan { swap_age: SwapAge?, reserve: Int } where 0 <= reserve <= max_reserve
 
 // Each batch's plan, if it has one.
 pub type Plans = [Plan?; 3]

@@ -1,7 +1,7 @@
 // The player's opponent: the best fixed-age policy for the true curves. It plays the same seed by
 // the same rules, and knows the curves, but not any drive's fate. It ignores warnings.
 import ./game { Game }
-import ./plan { Plan, bays_of, max_reserve, max_swap_age, take_turn }
+import ./plan { Plan, SwapAge, bays_of, max_reserve, take_turn }
 import ./rules { Batch, Charge, Day }
 import ./tally { Tally }
 import ./world { Curve, Truth }
@@ -26,9 +26,14 @@ fn Rates.of(swap_age: Int?, surviving: F64, days_used: F64, days_wasted: F64) ->
   }
 }
 
+// The share of drives that outlive each age.
+fn survival_of(curve: Curve) -> List<F64> {
+  List.filled_by(ages_counted, age => (-curve.cumulative_hazard(age)).exp())
+}
+
 // Tries every age, and returns the one with the lowest cost per day in the long run.
 fn best_rates(curve: Curve) -> Rates {
-  survival = List.filled_by(ages_counted, age => (-curve.cumulative_hazard(age)).exp())
+  survival = survival_of(curve)
   mean_life = survival.sum()
   var best = Rates.of(none, surviving: 0.0, days_used: mean_life, days_wasted: 0.0)
   var days_used = 0.0
@@ -39,6 +44,24 @@ fn best_rates(curve: Curve) -> Rates {
   }
 
   best
+}
+
+// How much more `swap_age` costs per day in the long run than `par_age` does, in whole percent.
+pub fn extra_cost(curve: Curve, swap_age: SwapAge?, par_age: SwapAge?) -> Int {
+  survival = survival_of(curve)
+  ratio = rates_at(survival, swap_age).cost_per_day / rates_at(survival, par_age).cost_per_day
+
+  // Par's "never" may stand for a best age that no drive reaches, and a high age can then beat it.
+  (100.0 * (ratio - 1.0)).round().to_int_clamped(0, Int.max_value())
+}
+
+fn rates_at(survival: [F64], swap_age: SwapAge?) -> Rates {
+  require survival.size == ages_counted
+
+  mean_life = survival.sum()
+  age = swap_age else return Rates.of(none, surviving: 0.0, days_used: mean_life, days_wasted: 0.0)
+  days_used = survival[..age].sum()
+  Rates.of(age, survival[age], days_used, mean_life - days_used)
 }
 
 pub fn best_plan(batch: Batch, curve: Curve) -> Plan {
@@ -52,7 +75,7 @@ pub fn best_plan(batch: Batch, curve: Curve) -> Plan {
     (failures + failures.sqrt()).round().to_int(0, max_reserve) else panic("no curve needs more")
 
   // An age that no drive reaches in a game is the same as never.
-  swap_age: Int? = if best.swap_age is some(age) and age <= max_swap_age { age } else { none }
+  swap_age: SwapAge? = if best.swap_age is some(age) { SwapAge.of(age) } else { none }
   Plan { swap_age, reserve }
 }
 

@@ -51,11 +51,41 @@ test "so does every other curve" {
   }
 }
 
+// Adds up the cost and the days of each possible life, by its chance.
+fn plain_cost_per_day(curve: Curve, swap_age: Int?) -> F64 {
+  (shape, scale) = (F64(curve.shape_tenths) / 10.0, F64(curve.scale_days))
+  var cost = 0.0, days = 0.0
+  for life in 1..3000 {
+    chance = (-(F64(life - 1) / scale).pow(shape)).exp() - (-(F64(life) / scale).pow(shape)).exp()
+    used = min(life, swap_age else life)
+    cost += chance * F64(if used == life { 20 + 150 } else { 20 + 10 + life - used })
+    days += chance * F64(used)
+  }
+
+  cost / days
+}
+
+test "an age's extra cost is the nearest percent to a plain sum's" (curve: Curve, age: SwapAge?) {
+  par_age = best_plan(:a, curve).swap_age
+  exact = 100.0 * plain_cost_per_day(curve, age) / plain_cost_per_day(curve, par_age) - 100.0
+  expect (F64(extra_cost(curve, age, par_age)) - exact.max_ignoring_nan(0.0)).abs() < 0.500001
+  expect extra_cost(curve, par_age, par_age) == 0
+}
+
+test "an age that costs less than par's has no extra cost" {
+  curve = Curve { shape_tenths: 80, scale_days: 45 }
+  expect plain_cost_per_day(curve, 33) < 0.9 * plain_cost_per_day(curve, none)
+  expect extra_cost(curve, 33, none) == 0
+}
+
 // The cost of 40 games, with each swap age at this percentage of the best one.
 fn cost_with_ages_at(percent: Int) -> i128 {
   List.filled_by(40, seed => World.new(seed).unseal()).sum(truth => {
-    plans = best_plans(truth)
-      .map(plan => Plan { ..plan, swap_age: plan.swap_age.map(age => age * percent / 100) })
+    plans = best_plans(truth).map(plan => {
+      age = plan.swap_age else return plan
+      Plan { ..plan, swap_age: SwapAge.of(age * percent / 100) }  // No drive reaches a higher one.
+    })
+
     play(truth, plans, last_day).total_cost()
   })
 }

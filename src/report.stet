@@ -1,13 +1,19 @@
 // What a player is shown when the game is over.
 import unicode
 import ./game { Ending }
-import ./plan { Plan }
+import ./plan { Plan, Plans }
 import ./policy
 import ./rules { Batch, Charge, last_day }
 import ./tally { Tally }
 import ./world { Truth }
 
-pub fn render(ending: Ending, was_seed_chosen: Bool) -> Text {
+const key = """
+  Here "keep" is the policy's reserve, "your age" is the last that you planned, and
+  "extra" is how much more yours costs per day in the long run than "swap at" does.
+  """
+
+// `last_plans` has the last plan that the player set for each batch, even if it was turned off.
+pub fn render(ending: Ending, was_seed_chosen: Bool, last_plans: Plans) -> Text {
   plans = policy.best_plans(ending.truth)
   par = policy.play(ending.truth, plans, ending.day)
   origin = if was_seed_chosen { "which you chose" } else { "which was secret" }
@@ -23,7 +29,8 @@ pub fn render(ending: Ending, was_seed_chosen: Bool) -> Text {
     Game over on day {ending.day} of {last_day}. The seed was {ending.truth.seed}, {origin}.
 
     The true Weibull curves, and the best fixed age to swap each batch, in days:
-    {curves(ending.truth, plans)}
+    {curves(ending.truth, plans, last_plans)}{key}
+
     Your costs, and those of a policy that swapped at those ages over the same days:
     {costs(ending.tally, par)}
     {verdict}
@@ -32,17 +39,30 @@ pub fn render(ending: Ending, was_seed_chosen: Bool) -> Text {
     """
 }
 
-fn curves(truth: Truth, plans: [Plan]) -> Text {
+fn curves(truth: Truth, plans: [Plan], last_plans: Plans) -> Text {
   require plans.size == Batch.all.size
 
-  var rows: List<List<Text>> = [["batch", "shape", "scale", "swap at"]]
+  var rows: List<List<Text>> = [["batch", "shape", "scale", "swap at", "keep", "your age", "extra"]]
   for batch in Batch.all {
     curve = truth.curves[Int(batch)]
-    age = if plans[Int(batch)].swap_age is some(days) { "{days}" } else { "never" }
-    rows.push([batch.letter, curve.shape().to_fixed(1), "{curve.scale_days}", age])
+    par = plans[Int(batch)]
+    yours = last_plans[Int(batch)]
+    rows.push([
+      batch.letter,
+      curve.shape().to_fixed(1),
+      "{curve.scale_days}",
+      swap_age(par),
+      "{par.reserve}",
+      yours.map(plan => swap_age(plan)) else "-",
+      yours.map(plan => "{policy.extra_cost(curve, plan.swap_age, par.swap_age)}%") else "-",
+    ])
   }
 
-  unicode.format_table(rows, [:left, :right, :right, :right])
+  unicode.format_table(rows, [:left, :right, :right, :right, :right, :right, :right])
+}
+
+fn swap_age(plan: Plan) -> Text {
+  if plan.swap_age is some(days) { "{days}" } else { "never" }
 }
 
 fn costs(player: Tally, par: Tally) -> Text {

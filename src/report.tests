@@ -1,3 +1,4 @@
+import ./plan { no_plans }
 import ./world { World }
 
 fn ending(day: Int, tally: Tally) -> Ending { Ending { truth: World.new(42).unseal(), day, tally } }
@@ -21,14 +22,16 @@ test "the report reveals the curves, and sets the player's costs beside the poli
     down_days: 8,
   }
 
-  expect render(ending(21, tally), was_seed_chosen: true) == """
+  expect render(ending(21, tally), was_seed_chosen: true, last_plans: no_plans) == """
     Game over on day 21 of 120. The seed was 42, which you chose.
 
     The true Weibull curves, and the best fixed age to swap each batch, in days:
-    batch  shape  scale  swap at
-    A        1.2     59    never
-    B        3.1     80       58
-    C        7.1    106       81
+    batch  shape  scale  swap at  keep  your age  extra
+    A        1.2     59    never     1         -      -
+    B        3.1     80       58     1         -      -
+    C        7.1    106       81     0         -      -
+    Here "keep" is the policy's reserve, "your age" is the last that you planned, and
+    "extra" is how much more yours costs per day in the long run than "swap at" does.
 
     Your costs, and those of a policy that swapped at those ages over the same days:
                        price  you  cost  policy  cost
@@ -48,7 +51,7 @@ test "the report reveals the curves, and sets the player's costs beside the poli
 
 test "a whole game's report has its score below the totals" {
   tally = Tally { ..idle, failures: 39, wasted_days: 29 }
-  expect render(ending(last_day, tally), was_seed_chosen: true).ends_with("""
+  expect render(ending(last_day, tally), was_seed_chosen: true, last_plans: no_plans).ends_with("""
     total                          5879          5742
 
     Score: 137 over par. Par is the policy's total, and lower is better.
@@ -58,7 +61,8 @@ test "a whole game's report has its score below the totals" {
 }
 
 test "a score can be under par, or level with it when nothing was spent" {
-  expect render(ending(last_day, idle), was_seed_chosen: true).contains("Score: 5742 under par.")
+  expect render(ending(last_day, idle), was_seed_chosen: true, last_plans: no_plans)
+    .contains("Score: 5742 under par.")
   expect score(idle, idle) == "level with par"
 }
 
@@ -66,7 +70,7 @@ test "the policy's costs are for the same days as the player's, and matching the
   day = each(1, 60, last_day - 1, last_day)
   truth = World.new(42).unseal()
   tally = policy.play(truth, policy.best_plans(truth), day)
-  text = render(ending(day, tally), was_seed_chosen: true)
+  text = render(ending(day, tally), was_seed_chosen: true, last_plans: no_plans)
   expect text.contains(costs(tally, tally))
   expect text.contains("Score: level with par.") == (day == last_day)
 }

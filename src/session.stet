@@ -10,7 +10,12 @@ import ./world { Seed, World }
 
 pub data Reply { text: Text, is_last: Bool = false }
 
-pub type Session { game: Game?, was_seed_chosen: Bool = false, plans: Plans = no_plans }
+pub type Session {
+  game: Game?,
+  was_seed_chosen: Bool = false,
+  plans: Plans = no_plans,
+  last_plans: Plans = no_plans,  // For the report, which grades a plan even if it was turned off.
+}
 
 pub fn Session.new() -> Session { Session { game: none } }
 
@@ -36,7 +41,7 @@ pub fn Session.answer(edit self, line: Str) -> Reply {
   }
 
   claim if was_playing and @game is not none { @was_seed_chosen == old @was_seed_chosen }
-  claim before report.render(_, was_seed_chosen) { was_seed_chosen == old @was_seed_chosen }
+  claim before report.render(_, was_seed_chosen, _) { was_seed_chosen == old @was_seed_chosen }
 
   typed = command.parse(line) catch e { return @refuse(e.advice) }
   lines = match typed {
@@ -71,6 +76,7 @@ fn Session.start(edit self, chosen_seed: Seed?) -> Text {
   @game = take game
   @was_seed_chosen = chosen_seed is not none
   @plans = no_plans
+  @last_plans = no_plans
   text
 }
 
@@ -117,6 +123,7 @@ fn swap_bay(edit game: Game, bay: Bay) -> Text {
 
 fn Session.set_plan(edit self, batch: Batch, plan: Plan?) -> Text {
   @plans[Int(batch)] = plan
+  if plan is not none { @last_plans[Int(batch)] = plan }
   view.plan_line(batch, plan)
 }
 
@@ -169,5 +176,5 @@ fn Session.finish(edit self) -> Text {
 
   var game = @game.take() else panic("only a game can be finished")
   actions = close_day(edit game, @plans)
-  actions + report.render(game.finish(), @was_seed_chosen)
+  actions + report.render(game.finish(), @was_seed_chosen, @last_plans)
 }

@@ -1,6 +1,7 @@
 import random
 import ./game { Ending }
 import ./narrator { Narrator, label, letter }
+import ./plan { SwapAge }
 import ./policy
 import ./rules { Charge }
 
@@ -353,6 +354,30 @@ test "the plans act on the day that a game is ended, before its report" {
     Game over on day 1 of 120.
     """)
   expect row(ending, "total")[0] == 177 and ending.lines().has(no_score)
+  expect ending.contains("""
+    batch  shape  scale  swap at  keep  your age  extra
+    A        2.9    108       86     0        26   184%
+    B        7.6     60       44     0        30    50%
+    C        1.6     80      107     2         -      -
+
+    """)
+}
+
+// The last two cells of each row in a report's table of curves.
+fn grades(ending: Str) -> List<Text> {
+  rows = ending.lines().filter(line => Batch.all.any(batch => line.starts_with("{batch.letter}  ")))
+  rows.map(line => line.words().list().last_items(2).join(" "))
+}
+
+test "a report grades the ages that were accepted in its own game, and no others" {
+  var session = playing(7)
+  for line in ["plan A 86 8", "plan A 26 9", "plan B off", "plan C never 0"] {
+    _ = session.say(line)
+  }
+
+  expect grades(session.say("end")) == ["86 0%", "- -", "never 2%"]
+  for line in ["plan A 40 2", "new 7"] { _ = session.say(line) }
+  expect grades(session.say("end")) == ["- -", "- -", "- -"]
 }
 
 test "the player's own order counts as a plan's stock" {
@@ -422,6 +447,7 @@ test "the policy's figures are level with par, in a few waits" {
   expect replies.size == 24 and replies[22].contains("\n[day 120 of 120")
   expect row(replies[23], "total") == [5742, 5742]
   expect replies[23].contains("\nScore: level with par.")
+  expect grades(replies[23]) == ["never 0%", "58 0%", "81 0%"]
 
   on_seed_34 = waits_under(["plan A 75 0", "plan B 38 1", "plan C 85 2"], 34).join("")
   expect row(on_seed_34, "total") == [6575, 6575]
@@ -448,9 +474,9 @@ test "one age for every batch is over par, and the plans still act on the last d
   expect ending.starts_with("Plan: Bay 205: pulled working A65-1, fitted A109-1 at age 11.\n")
   expect player_counts(ending) == [71, 42, 1611, 23, 1, 0]
   expect row(ending, "total")[0] == 6911 and ending.contains("\nScore: 1169 over par.")
+  expect grades(ending) == ["55 15%", "55 0%", "55 59%"]
 }
 
-type Age = Int where 1 <= it <= 149
 type Keep = Int where 0 <= it <= 8
 
 fn plan_command(batch: Batch, age: Int?, keep: Int) -> Text {
@@ -461,7 +487,7 @@ type Step =
   | order(Batch, Quantity)
   | swap(Bay, Bay)
   | wait(Days)
-  | plan(Batch, Age?, Keep)
+  | plan(Batch, SwapAge?, Keep)
   | plan_off(Batch)
   | plans
   | status
@@ -523,7 +549,8 @@ fn compare_with_narrator(seed: Seed, is_seed_chosen: Bool, steps: [Step]) -> Tex
   model.close_day()
   ending = Ending { truth: World.new(seed).unseal(), day: model.day, tally: model.tally }
   last_reply = session.say(closing)
-  expect last_reply == actions + report.render(ending, is_seed_chosen) + no_game
+  expect last_reply
+    == actions + report.render(ending, is_seed_chosen, narrator.last_plans) + no_game
   replies + last_reply
 }
 
