@@ -19,6 +19,22 @@ Connect with any line client, such as `nc 127.0.0.1 7070`, and type `help` for t
     Bay 101: pulled working A0-1, fitted A1-1 at age 3.
     [day 4 of 120 | spares A:2 B:1 C:1]
 
+You can also give a batch a standing plan. `plan A 40 2` replaces batch A's failed drives, swaps the others at age 40, and orders ahead with 2 spares in reserve. The age may be `never`. `plan A off` removes the plan, and `plan` lists all three. Plans act as each day closes, after you do, and a `wait` goes on past a planned batch's deliveries, dead spares and failures. After `new 7`:
+
+    plan C never 1
+    Plan for C: no early swaps, keep 1.
+    [day 1 of 120 | spares A:1 B:1 C:1]
+    wait 10
+    Day 2.
+    FAILED: bay 308 (C0-24) at age 26.
+    Plan: Bay 308: pulled failed C0-24, fitted C1-1 at age 1.
+    Plan: Ordered 1 of batch C, to arrive on day 10.
+    Day 8.
+    WARNING: bay 304 (B0-20) at age 12.
+    ...
+
+The final report grades the last age that you set for each batch, by how much more it costs per day in the long run than the policy's. Unlike the score, that has no luck in it.
+
 A game with a seed that you chose is practice, since another game of that seed shows its curves. The final report says whether the seed was chosen or secret.
 
 There's no sign-in and no limit for each address, so serve it only on a network that you trust. Nothing is saved.

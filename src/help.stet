@@ -1,4 +1,5 @@
 // The game's instructions. The numbers come from the rules, so they can't fall out of step.
+import ./plan { max_reserve, max_swap_age }
 import ./rules { Batch, Charge, bay_count, last_day }
 
 pub const welcome = """
@@ -26,9 +27,19 @@ pub fn instructions() -> Text {
       history          the ages at which each batch has failed so far
       order BATCH [N]  buy spares, as in: order A 2
       swap BAY...      fit the oldest spares, as in: swap 101 203
-      wait [DAYS]      move on, stopping early at any news
+      plan BATCH AGE KEEP
+                       give a batch a standing plan, as in: plan A 40 2
+      plan BATCH off   remove a batch's plan
+      plan             list your plans
+      wait [DAYS]      move on, stopping early at news that needs you
       end              finish now, and see the curves and your costs
       quit             leave, which abandons the game
+
+    Plans act as each day closes, after you do, and at the same prices. A plan
+    replaces its batch's failed drives, swaps those that have reached AGE (1 to
+    {max_swap_age}, or never), and orders ahead, with KEEP spares (0 to {max_reserve}) in reserve.
+    It ignores warnings. A wait stops for a warning, a data loss or any news of
+    a batch without a plan. The final report grades each batch's last AGE.
 
     Points that you pay for each of these (the fewer the better):
     {prices}

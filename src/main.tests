@@ -100,6 +100,24 @@ test "players who share a seed and play at once get what each would get alone" w
   })
 }
 
+test "players who share a seed and plan at once each keep their own plans" with scenarios {
+  plans = ["plan a 26 2", "plan b 28 0", "plan c never 1"]
+  scripts = plans.map(plan => ["new 7", plan, "wait 10", "wait 10", "plan", "end"])
+  with_server(() => {
+    together = simulate(only: [], () => {
+      tasks.map_index(3, i => {
+        join("player-{i}")
+        scripts[i].map(line => send("player-{i}", "{line}\n"))
+      })
+    })
+
+    for i, script in scripts {
+      var alone = Session.new()
+      for at, line in script { expect together[i][at] == alone.answer(line).text }
+    }
+  })
+}
+
 test "players who take their only spare at the same moment each get their own" with scenarios {
   with_server(() => {
     replies = simulate(only: [], () => {

@@ -269,8 +269,11 @@ test "help gives the rules, lead times and prices, and its examples work" {
   expect text.contains("You can't swap a working drive while its partner is down.")
   expect text.contains("Only a game that reaches day 120 is scored.")
 
+  expect text.contains("plan BATCH AGE KEEP") and text.contains("plan BATCH off")
+  expect text.contains("AGE (1 to\n149, or never), and orders ahead, with KEEP spares (0 to 8)")
+
   examples = text.lines().filter_map(line => line.cut_text("as in: ").1)
-  expect examples.size == 2
+  expect examples.size == 3
   for example in examples { expect not session.say(example).contains("Sorry") }
 }
 

@@ -44,6 +44,17 @@ fn play_largest_game(port: net.Port) {
   check(replies.contains(final_score), "the largest game is scored")
 }
 
+// These plans swap every drive daily while there are spares, so the waits have the most to tell.
+fn play_busiest_plans(port: net.Port) {
+  plans = "plan a 1 8\nplan b 1 8\nplan c 1 8\n"
+  round = "order a 80\norder b 80\norder c 80\nwait 120\n"
+  replies = converse(port, "new 1\n" + plans + round.repeat(120))
+  count = replies.cut_text("\nearly swaps").1?.words().get(1) else panic("the game ends")
+  check(count.to_int() == replies.count("pulled working"), "every early swap is told")
+  check(replies.count("Plan: Bay ") > 1000, "the plans are kept busy")
+  check(replies.count("\n[") == 5 + 120 * round.count("\n"), "every line is answered")
+}
+
 // Ending is the slowest command. If the flood's lines were answered first, they'd all be done by
 // the time that the other player got a reply.
 fn play_beside_a_flood(port: net.Port) {
@@ -129,6 +140,7 @@ fn main() {
   with_server(port, log: :default, () => {
     check(converse(port, "\n\nhelp").count("[no game") == 4, "a last line needs no line ending")
     play_largest_game(port)
+    play_busiest_plans(port)
     play_beside_a_flood(port)
     play_with_a_full_house(port)
     send_without_reading(port)
