@@ -43,20 +43,24 @@ There's no sign-in and no limit for each address, so serve it only on a network 
 These are about the game's state. That the replies report it truly is only tested.
 - No order, swap or wait changes any drive's failure day.
 - A swap is refused exactly when it would take out a working drive whose partner is down, or its batch has no spare on the shelf, and then it changes nothing. Otherwise it uses one working spare, the first that was bought, so spares never go negative.
-- No order, swap or wait, yours or the policy's, takes a mirror's last working drive out of its bay.
+- No order, swap or wait, yours, a plan's or the policy's, takes a mirror's last working drive out of its bay.
 - An order's drives join the shelf on exactly the day that's stated, which is today plus the batch's lead time.
 - Waste is the sum of the days that each drive had left when it was swapped early, and a failed drive adds none.
 - A mirror loses data once on the day that its last working drive fails, and on no other day.
-- When the policy orders, it brings its stock up to its reserve, plus a spare for each bay that's down or will be due by the delivery, and buys no more. The rest of its play is only tested.
+- When a plan or the policy orders, it brings its stock up to its reserve, plus a spare for each bay that's down or will be due by the delivery, and buys no more.
+- Plans and the policy take their turns by the same code, which goes through the swaps and orders that you use. A turn never touches a batch without a plan, or pulls a working drive that's younger than the plan's age. It hands back a record of each swap and order that it made, and no others. That it makes every swap that it should, in the right order, is only tested.
+- Your plans act once for each day that you leave or finish on, and at no other time. A new game starts with none.
+- A `wait` never passes a day with a new warning in a bay, a data loss, or any news of a batch without a plan, and it stops early at no other day but day 120.
 - A score is worked out exactly when a command finishes a game that has reached day 120. That the report then shows it is only tested, for each of the 120 days.
 - The report is told that the seed was secret exactly when the server drew one for this game, whatever games came before. Its words for that are only tested.
 
 These are about what's hidden:
 - The curves and a secret seed are unsealed only by the command that ends your game. No other command finishes a second game, or runs one ahead.
 - Until then, the code that words replies can learn only what has happened so far, and today's health of a drive that you hold. That health is the same whatever the drive's future is, and a warning stays until the drive fails.
+- A plan can learn only of the failures that have happened so far. It sees no warning and no curve.
 - The curves are used to decide when drives fail, and not to pick the first drives' ages or how a drive warns. That the curves get random numbers of their own is only tested.
 
-Those three stop at world.stet, which holds the seal, and at game.stet, which holds the calendar. A new way to reach a secret from either has to be listed in package.stet or main.stet, but a change inside a listed function is caught only as far as that function's claims go. They say nothing of timing, of what can be inferred from the failures so far, or of someone who knows the seed. A search of all 2^63 seeds would find a secret one from the first drives' ages.
+Those four stop at world.stet, which holds the seal, and at game.stet, which holds the calendar. A new way to reach a secret from either has to be listed in package.stet or main.stet, but a change inside a listed function is caught only as far as that function's claims go. They say nothing of timing, of what can be inferred from the failures so far, or of someone who knows the seed. A search of all 2^63 seeds would find a secret one from the first drives' ages.
 
 And these are about the server:
 - Handling one player's input, turn or departure changes no other player's game, and doesn't send to, pause or close another's connection. A turn answers at most one line.
@@ -71,6 +75,8 @@ Four assumptions would stop the server if they were false:
 ## What's only tested
 - That lives follow the revealed curves, that the batches' curves differ, and how often and how early drives warn.
 - That the policy's ages and reserves are the right ones, for some known curves. Its costs over whole games are compared with a plain model's, and are fixed for four seeds.
+- That the policy's ages and reserves, set as plans on day 1, finish level with par, on generated seeds. That typing a plan's swaps and orders by hand gives the same news and costs, on ten seeds.
+- The report's "your age" and "extra". The percentage is compared with a plain sum, on generated curves and ages.
 - That each reply during a game is true and says nothing more. Whole games are compared, byte for byte, with a narrator that words them from a plain model's past.
 - Reading commands, the prices and the final report.
 - That the program logs only who joined and left, and that games go on when nobody reads the log.

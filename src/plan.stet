@@ -1,7 +1,7 @@
 // A standing plan for a batch, and what it does each day. It knows nothing of the curves.
 import ./game { Game, Quantity }
 import ./rules { Batch, Bay, Day, all_bays, batch_of, last_day }
-import ./world { Drive, max_starting_age }
+import ./world { Drive, World, max_starting_age }
 
 // No drive gets older than this in a game.
 pub const max_swap_age = last_day + max_starting_age - 1
@@ -24,8 +24,35 @@ pub type Action =
   | swap(bay: Bay, removed: Drive, had_failed: Bool)
   | order(batch: Batch, quantity: Quantity, arrival: Day)
 
+spec fn is_to_be_swapped(plans: Plans, game: Game, bay: Bay) -> Bool {
+  plan = plans[Int(batch_of(bay))] else return false
+  game.is_down(bay) or (plan.swap_age is some(age) and game.bays[bay].arrives_on + age <= game.day)
+}
+
 // Carries out the plans for today, and returns what they did, in order.
 pub fn take_turn(plans: Plans, edit game: Game) -> List<Action> {
+  // All that it learns of any drive's fate is whether a bay is down, so it sees no warning.
+  claim never uses World.fate except [Game.is_down, Game.swap]
+  claim game.day == (old game).day
+
+  // It never touches a batch without a plan, or pulls a working drive that's younger than the age.
+  claim before Game.order(_, batch, _) { plans[Int(batch)] is not none }
+  claim before Game.swap(_, bay) { plans[Int(batch_of(bay))] is not none }
+  claim every bay: Bay {
+    game.bays[bay] == (old game).bays[bay] or is_to_be_swapped(plans, old game, bay)
+  }
+
+  // It returns all that it did, and nothing else.
+  claim result.size
+    == Game.swap.calls.count(call => call.result is not none) + Game.order.calls.size
+  claim every Game.swap(_, bay) returned _ {
+    result.any(action => action is :swap(told, _, _) and told == bay)
+  }
+
+  claim every Game.order(_, batch, quantity) returned arrival {
+    result.has(:order(batch, quantity, arrival))
+  }
+
   // Bays that are down come first, so they get the spares, and their partners can then be swapped.
   down = all_bays.filter(bay => plans[Int(batch_of(bay))] is not none and game.is_down(bay))
   due = all_bays.filter(bay => {

@@ -5,7 +5,7 @@ import ./help
 import ./plan { Plan, Plans, no_plans, take_turn }
 import ./report
 import ./rules { Batch, Bay, batch_of, bay_label, last_day, max_stock, partner_of }
-import ./view { News }
+import ./view { Event, News }
 import ./world { Seed, World }
 
 pub data Reply { text: Text, is_last: Bool = false }
@@ -42,6 +42,12 @@ pub fn Session.answer(edit self, line: Str) -> Reply {
 
   claim if was_playing and @game is not none { @was_seed_chosen == old @was_seed_chosen }
   claim before report.render(_, was_seed_chosen, _) { was_seed_chosen == old @was_seed_chosen }
+
+  // The plans act once for each day that closes, and a new game has none.
+  claim never uses take_turn except [close_day, report.render]
+  claim close_day.calls.size
+    == if (old @game)?.day is some(day) { (@game?.day else day + 1) - day } else { 0 }
+  claim if not was_playing and @game is not none { @plans == no_plans and @last_plans == no_plans }
 
   typed = command.parse(line) catch e { return @refuse(e.advice) }
   lines = match typed {
@@ -133,6 +139,14 @@ fn close_day(edit game: Game, plans: Plans) -> Text {
   actions.map(action => view.plan_action(game, action)).join("")
 }
 
+// There's a warning, a data loss or any news of a batch without a plan.
+spec fn is_eventful(game: Game, plans: Plans) -> Bool {
+  any event: Event, batch: Batch {
+    view.happened_today(game, event, batch)
+      and (event == :warning or event == :data_loss or plans[Int(batch)] is none)
+  }
+}
+
 // A plan sees to its own batch's stock and failures. Any other news is for the player.
 fn needs_player(item: News, plans: Plans) -> Bool {
   match item.event {
@@ -145,6 +159,14 @@ fn needs_player(item: News, plans: Plans) -> Bool {
 // act on it before the plans do.
 fn wait(edit game: Game, plans: Plans, days: Days) -> Text {
   require game.day < last_day
+
+  // The plans act on each day that it leaves, before the next one begins.
+  claim before Game.next_day(_) { close_day.calls.size == Game.next_day.calls.size + 1 }
+
+  // It never passes a day that needs the player, and stops early at no other.
+  claim before close_day(today, _) { today.day == (old game).day or not is_eventful(today, plans) }
+  claim (old game).day < game.day <= (old game).day + days
+  claim game.day == min((old game).day + days, last_day) or is_eventful(game, plans)
 
   until = min(game.day + days, last_day)
   var passed = close_day(edit game, plans)

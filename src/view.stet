@@ -29,24 +29,68 @@ pub type Event = delivery | dead_spare | failure | warning | data_loss
 // One line of a morning's news, and what it's about.
 pub data News { event: Event, batch: Batch, line: Text }
 
+pub spec fn happened_today(game: Game, event: Event, batch: Batch) -> Bool {
+  match event {
+    :delivery => game.stock.any(drive => drive.batch == batch and drive.arrives_on == game.day)
+    :dead_spare => game.dead_spares.any(dead => dead.drive.batch == batch and dead.day == game.day)
+    :failure | :warning | :data_loss => any bay: Bay {
+      batch_of(bay) == batch and happened_in_bay(game, event, bay)
+    }
+  }
+}
+
+spec fn happened_in_bay(game: Game, event: Event, bay: Bay) -> Bool {
+  match event {
+    :delivery | :dead_spare => false
+    :failure => game.health(game.bays[bay]) == :failed(game.day)
+    :warning => game.health(game.bays[bay]) == :warning(game.day)
+    :data_loss => game.lost_data_today(bay)
+  }
+}
+
+spec fn mentions(items: [News], event: Event, batch: Batch) -> Bool {
+  items.any(item => item.event == event and item.batch == batch)
+}
+
 // What happened this morning, which is empty on a quiet day. Call it before the player or a plan
 // acts.
 pub fn news(game: Game) -> List<News> {
+  claim every item in result { happened_today(game, item.event, item.batch) }
+  claim every event: Event, batch: Batch {
+    if happened_today(game, event, batch) { mentions(result, event, batch) }
+  }
+
   var items = List<News>()
-  for batch in Batch.all {
+  for at, batch in Batch.all {
+    invariant every done in Batch.all[..at] {
+      if happened_today(game, :delivery, done) { mentions(items, :delivery, done) }
+    }
+
     count = game.stock.count(drive => drive.batch == batch and drive.arrives_on == game.day)
     if count == 0 { continue }
     line = "Delivered: {count} of batch {batch.letter}.\n"
     items.push(News { event: :delivery, batch, line })
   }
 
-  for dead in game.dead_spares {
+  spec deliveries = items
+  for at, dead in game.dead_spares {
+    invariant every item in deliveries { mentions(items, item.event, item.batch) }
+    invariant every done in game.dead_spares[..at] {
+      if done.day == game.day { mentions(items, :dead_spare, done.drive.batch) }
+    }
+
     if dead.day != game.day { continue }
     line = "Spare {serial(dead.drive)} died on the shelf at age {dead.drive.age(dead.day)}.\n"
     items.push(News { event: :dead_spare, batch: dead.drive.batch, line })
   }
 
-  for bay in all_bays {
+  spec of_spares = items
+  for at, bay in all_bays {
+    invariant every item in of_spares { mentions(items, item.event, item.batch) }
+    invariant every done: Bay, event: Event {
+      if done < at and happened_in_bay(game, event, done) { mentions(items, event, batch_of(done)) }
+    }
+
     drive = game.bays[bay]
     batch = batch_of(bay)
     subject = "bay {describe(game, bay)} at age {drive.age(game.day)}"
