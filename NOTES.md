@@ -1,7 +1,7 @@
 # Notes
 
 ## Open questions
-There are none.
+- May the log name a secret seed while its game is on? The ticket on logging asks each game's first line to say which fleet it's on. But whoever reads a seed can type `new SEED` and `end` to get its curves, which rule 2 forbids. So for now that line says "started a game with a secret seed", and the second line gives the seed, however the game ends. The cost is that a secret seed is lost if the server is killed outright during its game.
 
 ## Rules that must always hold
 1. With the same seed, a drive fails on the same day, whatever I do and whatever I look at.
@@ -17,6 +17,9 @@ There are none.
 11. A plan does only what I could have typed, and tells me all of it. Typing its swaps and orders myself, on the same days of the same seed, gives the same costs.
 12. If I set the policy's ages and reserves on day 1, and then only wait, I finish level with par, on every seed.
 13. Until my game ends, what a plan does and says depends only on what I've typed and could see.
+14. Each game that starts gets exactly one first line in the log, and then exactly one second line, however it ends.
+15. From the log alone, the fleet of any game that's over can be brought up.
+16. A "finished" line in the log agrees with the report that its player was sent.
 
 ## Other rules
 - A drive is known by its batch, the day that it arrives and its place in that delivery, as in B17-2. An order on another day gets other drives, so the policy shares only the first drives' luck with the player.
@@ -46,4 +49,6 @@ There are none.
 - Every reply but a goodbye ends with one line that starts with `[`. A line of more than 1,024 bytes, with its ending, is refused.
 - A game ends with no report at `quit`, even on day 120, or with its connection, which is closed after two silent hours, or a minute of not taking replies. Beyond 1,000 players, a newcomer waits for a place.
 - There's no limit for each address, since a class may share one. So one client can take all 1,000 places.
-- A log that nobody reads never stops the games. Up to 1 MB of it is kept for later, and then lines are dropped, and one line says how many.
+- A chosen seed is logged as its game starts, since that game is practice and its player knows it already.
+- A game is logged as finished once its report is written, even if the connection closes before the player has read it. Plans don't act on the day that a game is abandoned.
+- A log that nobody reads never stops the games. Up to 1 MB of it is kept for later, and then lines are dropped, a game's among them, and one line says how many.
