@@ -139,13 +139,16 @@ fn count_decimals(text: Str) -> Int {
   text.split('.').list()[1..].count(rest => rest.get(0) is some('0'..='9'))
 }
 
-test "no curve or secret seed is sent before the end, or ever logged" with scenarios {
+test "no curve or secret seed is sent or logged before the end" with scenarios {
   with_server(() => {
     wait(5s)  // Players 1 and 2 are the test's own checks that the server is up.
     since = checkpoint()
     join("ann")
     round = "status\nracks\nhistory\norder a\nswap 101 102 103\nwait 9\nnew\nhelp\n"
     during = send("ann", "new\n" + round.repeat(12))
+    log_during: List<Text> = ["player 3 joined", "player 3 started a game with a secret seed"]
+    wait(5s)
+    expect since.log_lines() == log_during
     ending = send("ann", "end\nquit\n")
 
     seed = ending.cut_text("The seed was ").1?.cut(',').0 else panic("the seed is revealed")
@@ -156,7 +159,7 @@ test "no curve or secret seed is sent before the end, or ever logged" with scena
     expect count_decimals(during) == 0
 
     wait(5s)
-    expect since.log_lines() == ["player 3 joined", "player 3 left (closed)"]
+    expect since.log_lines() == log_during + ["player 3 left (closed)"]
   })
 }
 
@@ -171,7 +174,7 @@ test "a player who drops out in the middle of a line leaves the others playing" 
   })
 }
 
-test "a player is sent just what a session says, and the log has nothing that was typed"
+test "a player is sent just what a session says, and the log has only the games' own lines"
     with scenarios {
   with_server(() => {
     wait(5s)
@@ -186,7 +189,11 @@ test "a player is sent just what a session says, and the log has nothing that wa
     expect send("ann", "x".repeat(2000) + "\n") == session.refuse("That line is too long.").text
     expect send("ann", "wait 30\n") == session.answer("wait 30").text
     wait(5s)
-    expect since.log_lines() == ["player 3 joined"]
+    expect since.log_lines() == [
+      "player 3 joined",
+      "player 3 started a game with seed 42",
+      "player 3 started a game with seed 7",
+    ]
   })
 }
 

@@ -5,6 +5,7 @@ import conns { Conns }
 import net
 import streams { LineReader }
 import tasks
+import ./milestone { Milestone }
 import ./session { Reply, Session }
 
 const max_line_bytes = 1024
@@ -119,7 +120,7 @@ fn Server.take_turn(edit self, id: PlayerId) {
   claim before Conns<PlayerId>.close(_, closed) { closed == id }
 
   edit player = @players.get(id) else return
-  if player.next_reply() is some(reply) {
+  if player.next_reply(id) is some(reply) {
     @send(id, reply)
   } else if player.has_finished_sending {
     @hang_up(id)
@@ -129,13 +130,23 @@ fn Server.take_turn(edit self, id: PlayerId) {
 }
 
 // Returns none if every whole line has been answered.
-fn Player.next_reply(edit self) -> Reply? {
+fn Player.next_reply(edit self, id: PlayerId) -> Reply? {
   if @held_reply.take() is some(reply) { return reply }
   has_line = @lines.next_from_buffer(edit @received, @has_finished_sending) catch _ {
     return @session.refuse("That line is too long.")
   }
 
-  if has_line { @session.answer(@lines.line().utf8_lossy()) } else { none }
+  if not has_line { return none }
+  reply = @session.answer(@lines.line().utf8_lossy())
+  if reply.milestone is some(milestone) { log_game(id, milestone) }
+  reply
+}
+
+fn log_game(id: PlayerId, milestone: Milestone) {
+  match milestone {
+    :started(some(seed)) => Log.line("player {id} started a game with seed {seed}")
+    :started(none) => Log.line("player {id} started a game with a secret seed")
+  }
 }
 
 fn Server.send(edit self, id: PlayerId, take reply: Reply) {

@@ -2,13 +2,18 @@
 import ./command { Days, Move }
 import ./game { Game, Quantity }
 import ./help
+import ./milestone { Milestone }
 import ./plan { Plan, Plans, no_plans, take_turn }
 import ./report
 import ./rules { Batch, Bay, batch_of, bay_label, last_day, max_stock, partner_of }
 import ./view { Event, News }
 import ./world { Seed, World }
 
-pub data Reply { text: Text, is_last: Bool = false }
+pub data Reply {
+  text: Text,
+  is_last: Bool = false,
+  milestone: Milestone? = none,  // For the log, and not for the player.
+}
 
 pub type Session {
   game: Game?,
@@ -50,15 +55,13 @@ pub fn Session.answer(edit self, line: Str) -> Reply {
   claim if not was_playing and @game is not none { @plans == no_plans and @last_plans == no_plans }
 
   typed = command.parse(line) catch e { return @refuse(e.advice) }
-  lines = match typed {
-    :nothing => ""
-    :help => help.instructions()
-    :quit => return Reply { text: "Goodbye.\n", is_last: true }
+  match typed {
+    :nothing => @reply("")
+    :help => @reply(help.instructions())
+    :quit => Reply { text: "Goodbye.\n", is_last: true }
     :new(seed) => @start(seed)
-    :play(move) => @play(move)
+    :play(move) => @reply(@play(move))
   }
-
-  @reply(lines)
 }
 
 pub fn Session.refuse(self, reason: Str) -> Reply { @reply(refusal(reason)) }
@@ -66,14 +69,14 @@ pub fn Session.refuse(self, reason: Str) -> Reply { @reply(refusal(reason)) }
 fn refusal(reason: Str) -> Text { "Sorry: {reason}\n" }
 
 // Every reply but the last ends with a prompt, which is the only line that starts with "[".
-fn Session.reply(self, lines: Str) -> Reply {
+fn Session.reply(self, lines: Str, milestone: Milestone? = none) -> Reply {
   prompt = if @game is some(game) { view.prompt(game) } else { "[no game | type new or help]\n" }
-  Reply { text: "{lines}{prompt}" }
+  Reply { text: "{lines}{prompt}", milestone }
 }
 
-fn Session.start(edit self, chosen_seed: Seed?) -> Text {
+fn Session.start(edit self, chosen_seed: Seed?) -> Reply {
   if @game is not none {
-    return refusal("You're in a game. Type end to finish it first.")
+    return @refuse("You're in a game. Type end to finish it first.")
   }
 
   game = if chosen_seed is some(seed) { Game.new(seed) } else { Game.with_secret_seed() }
@@ -83,7 +86,7 @@ fn Session.start(edit self, chosen_seed: Seed?) -> Text {
   @was_seed_chosen = chosen_seed is not none
   @plans = no_plans
   @last_plans = no_plans
-  text
+  @reply(text, milestone: :started(chosen_seed))
 }
 
 fn Session.play(edit self, move: Move) -> Text {
