@@ -135,6 +135,24 @@ test "players who take their only spare at the same moment each get their own" w
   })
 }
 
+fn between(text: Str, opening: Str, closing: u8) -> Str {
+  text.cut_text(opening).1?.cut(closing).0 else panic("{opening} is there")
+}
+
+// The line that a report calls for, going only by its words.
+fn finished_line(player: Int, report: Str) -> Text {
+  seed = between(report, "The seed was ", ',')
+  day = between(report, "Game over on day ", ' ')
+  total = between(report, "\ntotal ", '\n').words().first() else panic("there's a total")
+  score = if report.contains("\nNo score: ") {
+    "no score"
+  } else {
+    between(report, "\nScore: ", '.')
+  }
+
+  "player {player} finished seed {seed} on day {day}: total {total}, {score}"
+}
+
 fn count_decimals(text: Str) -> Int {
   text.split('.').list()[1..].count(rest => rest.get(0) is some('0'..='9'))
 }
@@ -151,7 +169,7 @@ test "no curve or secret seed is sent or logged before the end" with scenarios {
     expect since.log_lines() == log_during
     ending = send("ann", "end\nquit\n")
 
-    seed = ending.cut_text("The seed was ").1?.cut(',').0 else panic("the seed is revealed")
+    seed = between(ending, "The seed was ", ',')
     expect not during.contains(seed)
 
     // A shape is the only number that's written with a decimal point.
@@ -159,7 +177,7 @@ test "no curve or secret seed is sent or logged before the end" with scenarios {
     expect count_decimals(during) == 0
 
     wait(5s)
-    expect since.log_lines() == log_during + ["player 3 left (closed)"]
+    expect since.log_lines() == log_during + [finished_line(3, ending), "player 3 left (closed)"]
   })
 }
 
@@ -180,9 +198,11 @@ test "a player is sent just what a session says, and the log has only the games'
     wait(5s)
     since = checkpoint()
     join("ann")
-    var session = Session.new()
+    var session = Session.new(), replies = ""
     for line in ["new 42", "order a 2", "wait 30", "swap 101", "racks", "hlep", "end", "new 7"] {
-      expect send("ann", "{line}\n") == session.answer(line).text
+      reply = send("ann", "{line}\n")
+      expect reply == session.answer(line).text
+      replies.add(reply)
     }
 
     // A refused line leaves the game as it was.
@@ -192,6 +212,7 @@ test "a player is sent just what a session says, and the log has only the games'
     expect since.log_lines() == [
       "player 3 joined",
       "player 3 started a game with seed 42",
+      finished_line(3, replies),
       "player 3 started a game with seed 7",
     ]
   })
@@ -213,5 +234,93 @@ test "a player who takes no replies for a minute is dropped, and nobody else is"
     wait(15s)
     expect since.log_lines() == ["player 4 left (write_timeout)"]
     for player in ["ann", "cy"] { expect send(player, "wait\n").starts_with("Day 2.\n") }
+  })
+}
+
+// Has ann join as player 3, and returns all that's logged after that.
+fn log_of(scenario: fn()) -> List<Text> {
+  wait(5s)
+  join("ann")
+  since = checkpoint()
+  scenario()
+  wait(5s)
+  since.log_lines()
+}
+
+fn type_lines(player: Str, lines: [Str]) {
+  for line in lines { _ = send(player, "{line}\n") }
+}
+
+// Returns the last reply, which has the report.
+fn wait_for_report(player: Str) -> Text {
+  loop {
+    reply = send(player, "wait 120\n")
+    if reply.ends_with(no_game) { return reply }
+  }
+}
+
+test "a game that's ended early is logged with its total, and no score" with scenarios {
+  with_server(() => {
+    expect log_of(() => type_lines("ann", ["new 7", "plan A 26 2", "end", "quit"])) == [
+      "player 3 started a game with seed 7",
+      "player 3 finished seed 7 on day 1: total 177, no score",
+      "player 3 left (closed)",
+    ]
+  })
+}
+
+test "whole games are logged as over, under or level with par, as reported" with scenarios {
+  with_server(() => {
+    var reports = List<Text>()
+    log = log_of(() => {
+      for opening in [
+        ["new 42", "plan A 55 2", "plan B 55 2", "plan C 55 2"],
+        ["new 34", "plan A 75 1", "plan B 38 1", "plan C 85 2"],
+        ["new 42", "plan A never 1", "plan B 58 1", "plan C 81 0"],
+      ] {
+        type_lines("ann", opening)
+        reports.push(wait_for_report("ann"))
+      }
+    })
+
+    expect log == [
+      "player 3 started a game with seed 42",
+      "player 3 finished seed 42 on day 120: total 6911, 1169 over par",
+      "player 3 started a game with seed 34",
+      "player 3 finished seed 34 on day 120: total 6068, 507 under par",
+      "player 3 started a game with seed 42",
+      "player 3 finished seed 42 on day 120: total 5742, level with par",
+    ]
+    for at, report in reports { expect log[2 * at + 1] == finished_line(3, report) }
+  })
+}
+
+test "a refused command logs nothing, and nor does a move that leaves the game going"
+    with scenarios {
+  with_server(() => {
+    lines = ["end", "new x", "new 7", "new 8", "order A 2", "end", "end"]
+    expect log_of(() => type_lines("ann", lines)) == [
+      "player 3 started a game with seed 7",
+      "player 3 finished seed 7 on day 1: total 40, no score",
+    ]
+  })
+}
+
+// The replies fill the connection, so some of them have to be held back and sent again.
+test "a player who is slow to read has each game logged once" with scenarios {
+  with_server(() => {
+    log = log_of(() => {
+      var received = write_bytes("ann", "new 7\nend\n".repeat(150), 0s).bytes()
+      wait(5s)
+      received.extend(write_bytes("ann", "", 30s).bytes())
+      expect received.utf8_lossy().count("Game over") == 150
+    })
+
+    expect log.join("\n") + "\n"
+      == """
+        player 3 started a game with seed 7
+        player 3 finished seed 7 on day 1: total 0, no score
+
+        """.repeat(150)
   })
 }

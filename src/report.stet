@@ -3,29 +3,43 @@ import unicode
 import ./game { Ending }
 import ./plan { Plan, Plans }
 import ./policy
-import ./rules { Batch, Charge, last_day }
+import ./rules { Batch, Charge, Day, last_day }
 import ./tally { Tally }
-import ./world { Truth }
+import ./world { Seed, Truth }
 
 const key = """
   Here "keep" is the policy's reserve, "your age" is the last that you planned, and
   "extra" is how much more yours costs per day in the long run than "swap at" does.
   """
 
+pub type Score = over_par(i128) | under_par(i128) | level_with_par
+
+// A report in brief. `total` is the player's.
+pub data Outcome { seed: Seed, day: Day, total: i128, score: Score? }
+
+pub data Report { text: Text, outcome: Outcome }
+
 // `last_plans` has the last plan that the player set for each batch, even if it was turned off.
-pub fn render(ending: Ending, was_seed_chosen: Bool, last_plans: Plans) -> Text {
+pub fn render(ending: Ending, was_seed_chosen: Bool, last_plans: Plans) -> Report {
   plans = policy.best_plans(ending.truth)
   par = policy.play(ending.truth, plans, ending.day)
   origin = if was_seed_chosen { "which you chose" } else { "which was secret" }
 
   // Over fewer days, the policy has paid for spares that it never gets to use.
-  verdict = if ending.day == last_day {
-    "Score: {score(ending.tally, par)}. Par is the policy's total, and lower is better."
+  outcome = Outcome {
+    seed: ending.truth.seed,
+    day: ending.day,
+    total: ending.tally.total_cost(),
+    score: if ending.day == last_day { score(ending.tally, par) } else { none },
+  }
+
+  verdict = if outcome.score is some(earned) {
+    "Score: {earned.words()}. Par is the policy's total, and lower is better."
   } else {
     "No score: only a game that reaches day {last_day} is scored."
   }
 
-  """
+  text = """
     Game over on day {ending.day} of {last_day}. The seed was {ending.truth.seed}, {origin}.
 
     The true Weibull curves, and the best fixed age to swap each batch, in days:
@@ -37,6 +51,8 @@ pub fn render(ending: Ending, was_seed_chosen: Bool, last_plans: Plans) -> Text 
     Type new {ending.truth.seed} to play this fleet again.
 
     """
+
+  Report { text, outcome }
 }
 
 fn curves(truth: Truth, plans: [Plan], last_plans: Plans) -> Text {
@@ -82,13 +98,15 @@ fn costs(player: Tally, par: Tally) -> Text {
   unicode.format_table(rows, [:left, :right, :right, :right, :right, :right])
 }
 
-fn score(player: Tally, par: Tally) -> Text {
+fn score(player: Tally, par: Tally) -> Score {
   over = player.total_cost() - par.total_cost()
-  if over > 0 {
-    "{over} over par"
-  } else if over < 0 {
-    "{-over} under par"
-  } else {
-    "level with par"
+  if over > 0 { :over_par(over) } else if over < 0 { :under_par(-over) } else { :level_with_par }
+}
+
+fn Score.words(self) -> Text {
+  match self {
+    :over_par(points) => "{points} over par"
+    :under_par(points) => "{points} under par"
+    :level_with_par => "level with par"
   }
 }

@@ -22,7 +22,7 @@ test "the report reveals the curves, and sets the player's costs beside the poli
     down_days: 8,
   }
 
-  expect render(ending(21, tally), was_seed_chosen: true, last_plans: no_plans) == """
+  expect render(ending(21, tally), was_seed_chosen: true, last_plans: no_plans).text == """
     Game over on day 21 of 120. The seed was 42, which you chose.
 
     The true Weibull curves, and the best fixed age to swap each batch, in days:
@@ -51,26 +51,27 @@ test "the report reveals the curves, and sets the player's costs beside the poli
 
 test "a whole game's report has its score below the totals" {
   tally = Tally { ..idle, failures: 39, wasted_days: 29 }
-  expect render(ending(last_day, tally), was_seed_chosen: true, last_plans: no_plans).ends_with("""
-    total                          5879          5742
+  expect render(ending(last_day, tally), was_seed_chosen: true, last_plans: no_plans).text
+    .ends_with("""
+      total                          5879          5742
 
-    Score: 137 over par. Par is the policy's total, and lower is better.
-    Type new 42 to play this fleet again.
+      Score: 137 over par. Par is the policy's total, and lower is better.
+      Type new 42 to play this fleet again.
 
-    """)
+      """)
 }
 
 test "a score can be under par, or level with it when nothing was spent" {
-  expect render(ending(last_day, idle), was_seed_chosen: true, last_plans: no_plans)
+  expect render(ending(last_day, idle), was_seed_chosen: true, last_plans: no_plans).text
     .contains("Score: 5742 under par.")
-  expect score(idle, idle) == "level with par"
+  expect score(idle, idle).words() == "level with par"
 }
 
 test "the policy's costs are for the same days as the player's, and matching them is par" {
   day = each(1, 60, last_day - 1, last_day)
   truth = World.new(42).unseal()
   tally = policy.play(truth, policy.best_plans(truth), day)
-  text = render(ending(day, tally), was_seed_chosen: true, last_plans: no_plans)
+  text = render(ending(day, tally), was_seed_chosen: true, last_plans: no_plans).text
   expect text.contains(costs(tally, tally))
   expect text.contains("Score: level with par.") == (day == last_day)
 }

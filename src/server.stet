@@ -6,6 +6,7 @@ import net
 import streams { LineReader }
 import tasks
 import ./milestone { Milestone }
+import ./report { Outcome, Score }
 import ./session { Reply, Session }
 
 const max_line_bytes = 1024
@@ -146,6 +147,18 @@ fn log_game(id: PlayerId, milestone: Milestone) {
   match milestone {
     :started(some(seed)) => Log.line("player {id} started a game with seed {seed}")
     :started(none) => Log.line("player {id} started a game with a secret seed")
+    :finished(Outcome { seed, day, total, score }) =>
+      Log.line("player {id} finished seed {seed} on day {day}: total {total}, {verdict(score)}")
+  }
+}
+
+// These are the report's words. The log would put quotes around its text.
+fn verdict(score: Score?) -> LogLine {
+  match score {
+    some(:over_par(points)) => "{points} over par"
+    some(:under_par(points)) => "{points} under par"
+    some(:level_with_par) => "level with par"
+    none => "no score"
   }
 }
 

@@ -60,7 +60,7 @@ pub fn Session.answer(edit self, line: Str) -> Reply {
     :help => @reply(help.instructions())
     :quit => Reply { text: "Goodbye.\n", is_last: true }
     :new(seed) => @start(seed)
-    :play(move) => @reply(@play(move))
+    :play(move) => @play(move)
   }
 }
 
@@ -89,9 +89,9 @@ fn Session.start(edit self, chosen_seed: Seed?) -> Reply {
   @reply(text, milestone: :started(chosen_seed))
 }
 
-fn Session.play(edit self, move: Move) -> Text {
-  edit game = @game else return refusal("There's no game yet. Type new to start one.")
-  match move {
+fn Session.play(edit self, move: Move) -> Reply {
+  edit game = @game else return @refuse("There's no game yet. Type new to start one.")
+  lines = match move {
     :status => view.status(game)
     :racks => view.racks(game)
     :history => view.history(game)
@@ -100,8 +100,10 @@ fn Session.play(edit self, move: Move) -> Text {
     :plans => view.plan_lines(@plans)
     :set_plan(batch, plan) => @set_plan(batch, plan)
     :wait(days) if game.day < last_day => wait(edit game, @plans, days)
-    :wait(_) | :end => @finish()
+    :wait(_) | :end => return @finish()
   }
+
+  @reply(lines)
 }
 
 fn order(edit game: Game, batch: Batch, quantity: Quantity) -> Text {
@@ -196,10 +198,11 @@ fn stopping_day(game: Game, news: Str) -> Text {
   "Day {game.day}.{reminder}\n{news}{view.status(game)}"
 }
 
-fn Session.finish(edit self) -> Text {
+fn Session.finish(edit self) -> Reply {
   proved require @game is not none
 
   var game = @game.take() else panic("only a game can be finished")
   actions = close_day(edit game, @plans)
-  actions + report.render(game.finish(), @was_seed_chosen, @last_plans)
+  final_report = report.render(game.finish(), @was_seed_chosen, @last_plans)
+  @reply(actions + final_report.text, milestone: :finished(final_report.outcome))
 }

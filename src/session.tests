@@ -553,7 +553,7 @@ fn compare_with_narrator(seed: Seed, is_seed_chosen: Bool, steps: [Step]) -> Tex
   ending = Ending { truth: World.new(seed).unseal(), day: model.day, tally: model.tally }
   last_reply = session.say(closing)
   expect last_reply
-    == actions + report.render(ending, is_seed_chosen, narrator.last_plans) + no_game
+    == actions + report.render(ending, is_seed_chosen, narrator.last_plans).text + no_game
   replies + last_reply
 }
 
