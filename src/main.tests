@@ -232,7 +232,8 @@ test "a player who takes no replies for a minute is dropped, and nobody else is"
     wait(55s)
     expect since.log_lines().is_empty()
     wait(15s)
-    expect since.log_lines() == ["player 4 left (write_timeout)"]
+    expect since.log_lines()
+      == ["player 4 abandoned seed 42 on day 1", "player 4 left (write_timeout)"]
     for player in ["ann", "cy"] { expect send(player, "wait\n").starts_with("Day 2.\n") }
   })
 }
@@ -322,5 +323,102 @@ test "a player who is slow to read has each game logged once" with scenarios {
         player 3 finished seed 7 on day 1: total 0, no score
 
         """.repeat(150)
+  })
+}
+
+test "a game is logged as abandoned however its player goes, before the left line" with scenarios {
+  with_server(() => {
+    way = each("quit", "close", "silence", "shutdown")
+    log = log_of(() => {
+      type_lines("ann", ["new 7", "wait 10"])
+      match way {
+        "quit" => _ = send("ann", "quit\nend\nnew 8\n")
+        "close" => scenarios.close("ann")
+        "silence" => wait(121m)
+        else => send_sigterm()
+      }
+    })
+
+    expect log == [
+      "player 3 started a game with seed 7",
+      "player 3 abandoned seed 7 on day 2",
+      "player 3 left ({if way == "silence" { "idle_timeout" } else { "closed" }})",
+    ]
+  })
+}
+
+test "a game that's quit on day 120 is abandoned, and has no score" with scenarios {
+  with_server(() => {
+    log = log_of(() => {
+      type_lines("ann", ["new 42", "plan A 55 2", "plan B 55 2", "plan C 55 2"])
+      _ = send("ann", "wait 120\n".repeat(14) + "quit\n")
+    })
+
+    expect log == [
+      "player 3 started a game with seed 42",
+      "player 3 abandoned seed 42 on day 120",
+      "player 3 left (closed)",
+    ]
+  })
+}
+
+test "a shutdown abandons the games that are on, and no others" with scenarios {
+  with_server(() => {
+    log = log_of(() => {
+      join("bo")
+      type_lines("bo", ["new 42", "wait 3"])
+      type_lines("ann", ["new 7", "end"])
+      send_sigterm()
+    })
+
+    expect log[..5] == [
+      "player 4 joined",
+      "player 4 started a game with seed 42",
+      "player 3 started a game with seed 7",
+      "player 3 finished seed 7 on day 1: total 0, no score",
+      "player 4 abandoned seed 42 on day 4",
+    ]
+    expect log[5..].sorted() == ["player 3 left (closed)", "player 4 left (closed)"]
+  })
+}
+
+test "a secret game's fleet can be brought up from the log, however it ended" with scenarios {
+  with_server(() => {
+    moves = "racks\nwait 30\nwait 30\nracks\n"
+    var seen = ""
+    log = log_of(() => {
+      type_lines("ann", ["new"])
+      seen = send("ann", moves)
+      type_lines("ann", [each("end", "quit")])
+    })
+
+    expect log[0] == "player 3 started a game with a secret seed"
+    join("teacher")
+    type_lines("teacher", ["new {between(log[1], " seed ", ' ')}"])
+    expect send("teacher", moves) == seen
+  })
+}
+
+test "players who come and go at once each get their own lines, in order" with scenarios {
+  with_server(() => {
+    log = log_of(() => {
+      _ = simulate(only: [], () => {
+        tasks.map_index(3, i => send("player-{i}", "new {i}\nend\nnew 1{i}\nwait\nquit\n"))
+      })
+    })
+
+    expect log.size == 18
+    for i in 0..3 {
+      first = log.first_where(line => line.ends_with(" with seed {i}")) else panic("it started")
+      player = "player {between(first, "player ", ' ')} "
+      expect log.filter_map(line => line.strip_prefix(player)) == [
+        "joined",
+        "started a game with seed {i}",
+        "finished seed {i} on day 1: total 0, no score",
+        "started a game with seed 1{i}",
+        "abandoned seed 1{i} on day 2",
+        "left (closed)",
+      ]
+    }
   })
 }

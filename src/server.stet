@@ -96,7 +96,7 @@ fn Server.handle(edit self, take event: conns.Event<PlayerId>) {
     }
     :writable(id) => @ready.add(id)
     :closed(id, reason) => {
-      _ = @players.swap_remove(id)
+      @remove_player(id)
       Log.line("player {id} left ({reason.name})")
     }
   }
@@ -149,6 +149,7 @@ fn log_game(id: PlayerId, milestone: Milestone) {
     :started(none) => Log.line("player {id} started a game with a secret seed")
     :finished(Outcome { seed, day, total, score }) =>
       Log.line("player {id} finished seed {seed} on day {day}: total {total}, {verdict(score)}")
+    :abandoned(seed, day) => Log.line("player {id} abandoned seed {seed} on day {day}")
   }
 }
 
@@ -172,9 +173,15 @@ fn Server.send(edit self, id: PlayerId, take reply: Reply) {
 }
 
 fn Server.hang_up(edit self, id: PlayerId) {
-  _ = @players.swap_remove(id)
+  @remove_player(id)
   @connections.pause(id, false)  // A clean close has to see the peer's.
   @connections.close(id)
+}
+
+// Every way of leaving comes through here, so no game goes without its second line in the log.
+fn Server.remove_player(edit self, id: PlayerId) {
+  player = @players.swap_remove(id) else return
+  if player.session.abandon() is some(milestone) { log_game(id, milestone) }
 }
 
 fn Server.shut_down(edit self) {

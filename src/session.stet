@@ -64,6 +64,13 @@ pub fn Session.answer(edit self, line: Str) -> Reply {
   }
 }
 
+// Ends any game with no report. It uses the session up, so nobody plays on once the seed is out.
+pub fn Session.abandon(take self) -> Milestone? {
+  game = try take @game
+  ending = game.finish()
+  :abandoned(ending.truth.seed, ending.day)
+}
+
 pub fn Session.refuse(self, reason: Str) -> Reply { @reply(refusal(reason)) }
 
 fn refusal(reason: Str) -> Text { "Sorry: {reason}\n" }
