@@ -50,5 +50,5 @@
 - A game ends with no report at `quit`, even on day 120, or with its connection, which is closed after two silent hours, or a minute of not taking replies. Beyond 1,000 players, a newcomer waits for a place.
 - There's no limit for each address, since a class may share one. So one client can take all 1,000 places.
 - A chosen seed is logged as its game starts, since that game is practice and its player knows it already.
-- A game is logged as finished once its report is written, even if the connection closes before the player has read it. Plans don't act on the day that a game is abandoned.
+- A game is logged as finished when its report is handed to the connection, read or not. If a player is so far behind that the report is still held back when the connection or the server closes, the game is logged as abandoned.
 - A log that nobody reads never stops the games. Up to 1 MB of it is kept for later, and then lines are dropped, a game's among them, and one line says how many.

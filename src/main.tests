@@ -307,6 +307,12 @@ test "a refused command logs nothing, and nor does a move that leaves the game g
   })
 }
 
+const finished_at_once = """
+  player 3 started a game with seed 7
+  player 3 finished seed 7 on day 1: total 0, no score
+
+  """
+
 // The replies fill the connection, so some of them have to be held back and sent again.
 test "a player who is slow to read has each game logged once" with scenarios {
   with_server(() => {
@@ -317,12 +323,7 @@ test "a player who is slow to read has each game logged once" with scenarios {
       expect received.utf8_lossy().count("Game over") == 150
     })
 
-    expect log.join("\n") + "\n"
-      == """
-        player 3 started a game with seed 7
-        player 3 finished seed 7 on day 1: total 0, no score
-
-        """.repeat(150)
+    expect log.join("\n") + "\n" == finished_at_once.repeat(150)
   })
 }
 
@@ -420,5 +421,35 @@ test "players who come and go at once each get their own lines, in order" with s
         "left (closed)",
       ]
     }
+  })
+}
+
+// The connection is full at the shutdown, so the last reply is never sent. The padding decides
+// whether that's a game's opening or its report.
+test "a game is logged as finished only if its report was sent" with scenarios {
+  with_server(() => {
+    padding = "\n".repeat(each(0, 20, 40, 60))
+    var received = List<u8>()
+    log = log_of(() => {
+      received = write_bytes("ann", padding + "new 7\nend\n".repeat(150), 0s).bytes()
+      wait(5s)
+      (_, rest) = tasks.all(
+        () => send_sigterm(),
+        () => {
+          wait(100ms)
+          write_bytes("ann", "", 1s).bytes()
+        },
+      )
+
+      received.extend(rest)
+    })
+
+    reports = received.utf8_lossy().count("to play this fleet again.")
+    expect 0 < reports < 150
+    expect log.join("\n") == finished_at_once.repeat(reports) + """
+      player 3 started a game with seed 7
+      player 3 abandoned seed 7 on day 1
+      player 3 left (closed)
+      """
   })
 }

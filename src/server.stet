@@ -26,7 +26,7 @@ type Player {
   lines: LineReader = LineReader.new(max_line_bytes),
   received: List<u8> = [],
   has_finished_sending: Bool = false,
-  held_reply: Reply? = none,  // A reply that has to wait until the player has read earlier ones.
+  held_reply: Reply? = none,  // A reply that the connection couldn't take yet.
 }
 
 type Server {
@@ -139,7 +139,9 @@ fn Player.next_reply(edit self, id: PlayerId) -> Reply? {
 
   if not has_line { return none }
   reply = @session.answer(@lines.line().utf8_lossy())
-  if reply.milestone is some(milestone) { log_game(id, milestone) }
+
+  // A game starts at once, but isn't logged as finished until `send` has passed its report on.
+  if reply.milestone is some(:started(seed)) { log_game(id, :started(seed)) }
   reply
 }
 
@@ -165,10 +167,11 @@ fn verdict(score: Score?) -> LogLine {
 
 fn Server.send(edit self, id: PlayerId, take reply: Reply) {
   match @connections.send(id, reply.text) {
-    :queued if reply.is_last => @hang_up(id)
-    :queued => @ready.add(id)
-    :full => if edit @players.get(id) is some(player) { player.held_reply = reply }
-    :closed => {}
+    :queued => {
+      if reply.milestone is some(:finished(outcome)) { log_game(id, :finished(outcome)) }
+      if reply.is_last { @hang_up(id) } else { @ready.add(id) }
+    }
+    :full | :closed => if edit @players.get(id) is some(player) { player.held_reply = reply }
   }
 }
 
@@ -181,7 +184,11 @@ fn Server.hang_up(edit self, id: PlayerId) {
 // Every way of leaving comes through here, so no game goes without its second line in the log.
 fn Server.remove_player(edit self, id: PlayerId) {
   player = @players.swap_remove(id) else return
-  if player.session.abandon() is some(milestone) { log_game(id, milestone) }
+  if player.held_reply?.milestone is some(:finished(unsent)) {
+    log_game(id, :abandoned(unsent.seed, unsent.day))
+  } else if player.session.abandon() is some(milestone) {
+    log_game(id, milestone)
+  }
 }
 
 fn Server.shut_down(edit self) {
