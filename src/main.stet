@@ -14,8 +14,10 @@ import ./server
 import ./session { Session }
 import ./world { World }
 
-// The curves get out only as a game ends, and `Session.answer` claims when that is.
+// The curves get out only as a game ends. `Session.answer` claims when that is, and
+// `Session.abandon` uses up the session.
 claim never uses World.unseal except [Game.finish]
+claim never uses Game.finish except [Session.answer, Session.abandon]
 claim never uses World.new except [Session.answer]
 
 // Until then, only these can learn a drive's fate, and each claims that it keeps to the past.

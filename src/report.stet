@@ -21,6 +21,10 @@ pub data Report { text: Text, outcome: Outcome }
 
 // `last_plans` has the last plan that the player set for each batch, even if it was turned off.
 pub fn render(ending: Ending, was_seed_chosen: Bool, last_plans: Plans) -> Report {
+  claim result.outcome.seed == ending.truth.seed and result.outcome.day == ending.day
+  claim result.outcome.total == ending.tally.total_cost()
+  claim (result.outcome.score is not none) == (ending.day == last_day)
+
   plans = policy.best_plans(ending.truth)
   par = policy.play(ending.truth, plans, ending.day)
   origin = if was_seed_chosen { "which you chose" } else { "which was secret" }

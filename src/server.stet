@@ -28,6 +28,10 @@ type Player {
   has_finished_sending: Bool = false,
   held_reply: Reply? = none,  // A reply that the connection couldn't take yet.
 }
+  // A report is followed by no game, and no goodbye, until it has been sent.
+  claim if @held_reply is some(reply) and reply.milestone is some(:finished(_)) {
+    not @session.is_playing() and not reply.is_last
+  }
 
 type Server {
   connections: Conns<PlayerId> = Conns.new(limits),
@@ -46,6 +50,12 @@ spec fn affects_only(
   every other: PlayerId {
     other == id or identical(after.get(other), before.get(other))
   }
+}
+
+// The log has the first line of this player's game, and is still owed the second.
+spec fn is_owed_a_line(players: Map<PlayerId, Player>, id: PlayerId) -> Bool {
+  players.get(id) is some(player)
+    and (player.session.is_playing() or player.held_reply?.milestone is some(:finished(_)))
 }
 
 // Whose event this is. A newcomer gets the next id.
@@ -78,6 +88,11 @@ fn Server.handle(edit self, take event: conns.Event<PlayerId>) {
   claim before Conns<PlayerId>.send(_, to, _) { to == owner }
   claim before Conns<PlayerId>.pause(_, paused, _) { paused == owner }
   claim Conns<PlayerId>.close never called
+
+  // No event starts a game, and one that ends a game logs its second line, once.
+  spec was_owed = is_owed_a_line(old @players, owner)
+  claim log_game.calls.size == Int(was_owed != is_owed_a_line(@players, owner))
+  claim before log_game(whose, line) { whose == owner and was_owed and line is :abandoned(_, _) }
 
   match take event {
     :accepted(connection, _) => @welcome(take connection)
@@ -119,6 +134,16 @@ fn Server.take_turn(edit self, id: PlayerId) {
   claim before Conns<PlayerId>.send(_, to, _) { to == id }
   claim before Conns<PlayerId>.pause(_, paused, _) { paused == id }
   claim before Conns<PlayerId>.close(_, closed) { closed == id }
+
+  // A player's first and second lines take turns in the log, and none is left out.
+  spec was_owed = is_owed_a_line(old @players, id)
+  claim log_game.calls.size == Int(was_owed != is_owed_a_line(@players, id))
+  claim before log_game(whose, line) { whose == id and (line is :started(_)) != was_owed }
+
+  // A game is logged as finished only once the connection has taken a reply.
+  claim before log_game(_, line) {
+    line is not :finished(_) or last Conns<PlayerId>.send returned :queued
+  }
 
   edit player = @players.get(id) else return
   if player.next_reply(id) is some(reply) {
@@ -166,6 +191,10 @@ fn verdict(score: Score?) -> LogLine {
 }
 
 fn Server.send(edit self, id: PlayerId, take reply: Reply) {
+  proved require if reply.milestone is some(:finished(_)) {
+    not reply.is_last and not is_owed_a_line(@players, id)
+  }
+
   match @connections.send(id, reply.text) {
     :queued => {
       if reply.milestone is some(:finished(outcome)) { log_game(id, :finished(outcome)) }

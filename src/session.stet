@@ -24,6 +24,8 @@ pub type Session {
 
 pub fn Session.new() -> Session { Session { game: none } }
 
+pub spec fn Session.is_playing(self) -> Bool { @game is not none }
+
 pub fn greeting() -> Reply { Session.new().reply(help.welcome) }
 
 pub fn Session.answer(edit self, line: Str) -> Reply {
@@ -54,6 +56,29 @@ pub fn Session.answer(edit self, line: Str) -> Reply {
     == if (old @game)?.day is some(day) { (@game?.day else day + 1) - day } else { 0 }
   claim if not was_playing and @game is not none { @plans == no_plans and @last_plans == no_plans }
 
+  // The log hears of a game exactly when it starts and when it ends.
+  claim match result.milestone {
+    some(:started(_)) => not was_playing and @game is not none
+    some(:finished(_)) => was_playing and @game is none
+    some(:abandoned(_, _)) => false
+    none => was_playing == (@game is not none)
+  }
+
+  claim if result.is_last { result.milestone is none }
+
+  // It's told a new game's seed exactly when the player chose it, and then the report's figures.
+  claim if result.milestone is some(:started(chosen_seed)) {
+    if chosen_seed is some(seed) {
+      Game.new(seed) called and Game.with_secret_seed never called
+    } else {
+      Game.with_secret_seed called
+    }
+  }
+
+  claim if result.milestone is some(:finished(outcome)) {
+    any report.render(_, _, _) returned sent { sent.outcome == outcome }
+  }
+
   typed = command.parse(line) catch e { return @refuse(e.advice) }
   match typed {
     :nothing => @reply("")
@@ -66,6 +91,13 @@ pub fn Session.answer(edit self, line: Str) -> Reply {
 
 // Ends any game with no report. It uses the session up, so nobody plays on once the seed is out.
 pub fn Session.abandon(take self) -> Milestone? {
+  claim (result is not none) == (old self).is_playing()
+  claim if result is some(milestone) {
+    milestone is :abandoned(seed, day)
+      and day == (old @game)?.day
+      and any Game.finish(_) returned ending { ending.truth.seed == seed }
+  }
+
   game = try take @game
   ending = game.finish()
   :abandoned(ending.truth.seed, ending.day)
