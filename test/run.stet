@@ -1,5 +1,5 @@
-// Plays against the built server over real sockets: the largest game, a flood, a full house and a
-// log that nobody reads.
+// Plays against the built server over real sockets: the largest game, a flood, a full house, a
+// log that nobody reads and a shutdown in the middle of 1,000 games.
 import exec
 import net
 import settings
@@ -120,19 +120,68 @@ fn play_while_the_log_is_stuck(port: net.Port) {
     check(ends_within(10s, () => { _ = converse(port, "") }), "a stuck log holds no visitor up")
   }
 
+  // These games log more than the 1 MB that's kept.
+  games = converse(port, "new {Int.max_value()}\nend\n".repeat(10_000))
+  check(games.count(early_end) == 10_000, "a stuck log holds no game up")
+
   commands = "wait 30\nend\n"
   check(finish(player, commands) == converse(port, "new 42\n" + commands), "a game goes on")
 }
 
-fn with_server<E>(port: net.Port, log: exec.Stdio, play: fn() fails E) {
+fn start_server(port: net.Port, log: exec.Stdio) -> exec.Child {
   program = Env.get("PROGRAM") else panic("PROGRAM isn't set")
   command = exec.any_program(program, ["--listen", "127.0.0.1:{port}"])
   :started(server) = exec.start(command, exec.Start { output: :pipe, error: log })
     else panic("the server didn't start")
   if Exec.stream(server, :output)?.next() is none { panic("the server didn't start") }
+  server
+}
 
-  play()
+fn stop_server(server: exec.Child) {
   check(exec.stop(server, :term, 10s) is :exited(0), "the server stops cleanly")
+}
+
+fn with_server<E>(port: net.Port, log: exec.Stdio, play: fn() fails E) {
+  server = start_server(port, log)
+  play()
+  stop_server(server)
+}
+
+// Returns once the game has started.
+fn join_and_start(port: net.Port, seed: Int) -> net.Conn {
+  player = net.connect("127.0.0.1", port)
+  player.add("new {seed}\n")
+  var received = List<u8>()
+  while not received.contains("[day 1 ") {
+    received.extend(player.next() else panic("the server hung up"))
+  }
+
+  player
+}
+
+fn shut_down_a_full_house(port: net.Port) {
+  server = start_server(port, log: :pipe)
+  stream = Exec.stream(server, :error) else panic("the log is piped")
+  (_, log) = tasks.all(
+    () => {
+      var players = List<net.Conn>()
+      for id in 1..=1000 { players.push(join_and_start(port, seed: 5000 + id)) }
+      stop_server(server)
+      check(players.size == 1000, "everyone stays until the shutdown")
+    },
+    () => read_to_end(stream),
+  )
+
+  lines = log.lines()
+  for id in 1..=1000 {
+    prefix = "player {id} "
+    story = lines.filter_map(line => line.strip_prefix(prefix)).join("; ")
+    seed = "seed {5000 + id}"
+    check(
+      story == "joined; started a game with {seed}; abandoned {seed} on day 1; left (closed)",
+      "each game has its two lines, and not: {story}",
+    )
+  }
 }
 
 fn main() {
@@ -147,4 +196,5 @@ fn main() {
   })
 
   with_server(port, log: :pipe, () => play_while_the_log_is_stuck(port))
+  shut_down_a_full_house(port)
 }
