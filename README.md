@@ -39,6 +39,20 @@ A game with a seed that you chose is practice, since another game of that seed s
 
 There's no sign-in and no limit for each address, so serve it only on a network that you trust. Nothing is saved.
 
+## The log
+The log, on standard error, tells who joined and left, and has two lines for each game:
+
+    player 1 joined
+    player 1 started a game with seed 42
+    player 1 finished seed 42 on day 120: total 6911, 1169 over par
+    player 1 started a game with seed 7
+    player 1 finished seed 7 on day 1: total 177, no score
+    player 1 started a game with a secret seed
+    player 1 abandoned seed 7558556306828546787 on day 2
+    player 1 left (closed)
+
+A game is "finished" if it ended with a report, and the total and score are the report's. It's "abandoned" if it ended without one: at `quit`, with its connection or at a shutdown. To go over a game, type `new` and the seed in its second line. A secret seed is logged only there, since it would give the curves away while the game is on.
+
 ## What's proved
 These are about the game's state. That the replies report it truly is only tested.
 - No order, swap or wait changes any drive's failure day.
@@ -55,7 +69,7 @@ These are about the game's state. That the replies report it truly is only teste
 - The report is told that the seed was secret exactly when the server drew one for this game, whatever games came before. Its words for that are only tested.
 
 These are about what's hidden:
-- The curves and a secret seed are unsealed only by the command that ends your game. No other command finishes a second game, or runs one ahead.
+- The curves and a secret seed are unsealed only as your game ends, by the command that finishes it or by your leaving. No other command finishes a second game, or runs one ahead.
 - Until then, the code that words replies can learn only what has happened so far, and today's health of a drive that you hold. That health is the same whatever the drive's future is, and a warning stays until the drive fails.
 - A plan can learn only of the failures that have happened so far. It sees no warning and no curve.
 - The curves are used to decide when drives fail, and not to pick the first drives' ages or how a drive warns. That the curves get random numbers of their own is only tested.
@@ -64,6 +78,8 @@ Those four stop at world.stet, which holds the seal, and at game.stet, which hol
 
 And these are about the server:
 - Handling one player's input, turn or departure changes no other player's game, and doesn't send to, pause or close another's connection. A turn answers at most one line.
+- Handling a player's input, turn or departure logs a first line exactly when it starts a game, and one second line exactly when it sends that game's report or ends the game without one. That a shutdown does so for every game is only tested.
+- A first line is given a seed exactly when the player chose it. A report hands the log its game's own seed, day and total, and a score exactly on day 120. That the lines then say so, and match the report's words, is only tested.
 - No index, sum or range in the program's own code can go out of bounds, apart from the checks below. Libraries aren't covered.
 
 ## What's checked at run time
@@ -79,7 +95,7 @@ Four assumptions would stop the server if they were false:
 - The report's "your age" and "extra". The percentage is compared with a plain sum, on generated curves and ages.
 - That each reply during a game is true and says nothing more. Whole games are compared, byte for byte, with a narrator that words them from a plain model's past.
 - Reading commands, the prices and the final report.
-- That the program logs only who joined and left, and that games go on when nobody reads the log.
+- That the log has only the lines shown above, in that order, and that a logged seed brings up the same fleet. That games go on when nobody reads the log.
 - That players don't hold each other up, with floods, slow readers and 1,000 connections, and the limits on time and places.
 
 ## The code
@@ -91,5 +107,6 @@ Four assumptions would stop the server if they were false:
 | plan | What a standing plan does each day |
 | policy | The best fixed-age policy |
 | command, session, view, help, report | One player's lines and replies |
-| server, main | The event loop |
+| milestone | What the log may be told of a game |
+| server, main | The event loop and the log |
 | model.tests, narrator.tests | A plain model of the game, and the replies that it calls for |
