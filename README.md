@@ -54,36 +54,45 @@ The log, on standard error, tells who joined and left, and has two lines for eac
 A game is "finished" if it ended with a report, and the total and score are the report's. It's "abandoned" if it ended without one: at `quit`, with its connection or at a shutdown. To go over a game, type `new` and the seed in its second line. A secret seed is logged only there, since it would give the curves away while the game is on.
 
 ## What's proved
-These are about the game's state. That the replies report it truly is only tested.
+These are about the game itself. That your commands are read correctly, and that the replies tell the truth, is only tested.
 - No order, swap or wait changes any drive's failure day.
-- A swap is refused exactly when it would take out a working drive whose partner is down, or its batch has no spare on the shelf, and then it changes nothing. Otherwise it uses one working spare, the first that was bought, so spares never go negative.
-- No order, swap or wait, yours, a plan's or the policy's, takes a mirror's last working drive out of its bay.
+- A swap is refused exactly when it would take out a working drive whose partner is down, or its batch has no spare on the shelf. A refused swap changes nothing.
+- Any other swap uses one working spare, the first that was bought, so spares never go negative.
+- Nothing that you, a plan or the policy does takes a mirror's last working drive out of its bay.
 - An order's drives join the shelf on exactly the day that's stated, which is today plus the batch's lead time.
-- Waste is the sum of the days that each drive had left when it was swapped early, and a failed drive adds none.
+- Waste is the sum of the days that each drive had left when it was swapped early. A failed drive adds none.
 - A mirror loses data once on the day that its last working drive fails, and on no other day.
-- When a plan or the policy orders, it brings its stock up to its reserve, plus a spare for each bay that's down or will be due by the delivery, and buys no more.
-- Plans and the policy take their turns by the same code, which goes through the swaps and orders that you use. A turn never touches a batch without a plan, or pulls a working drive that's younger than the plan's age. It hands back a record of each swap and order that it made, and no others. That it makes every swap that it should, in the right order, is only tested.
-- Your plans act once for each day that you leave or finish on, and at no other time. A new game starts with none.
-- A `wait` never passes a day with a new warning in a bay, a data loss, or any news of a batch without a plan, and it stops early at no other day but day 120.
-- A score is worked out exactly when a command finishes a game that has reached day 120. That the report then shows it is only tested, for each of the 120 days.
-- The report is told that the seed was secret exactly when the server drew one for this game, whatever games came before. Its words for that are only tested.
+- A score is worked out exactly when you finish a game that has reached day 120. Its value is only tested.
+- The report is told truly whether this game's seed was secret or chosen.
+
+These are about plans. That the plans which act are the ones that you last set, and not one that you turned off, is only tested.
+- Plans never touch a batch without a plan.
+- A plan swaps only in bays whose drive had failed, or had reached the plan's age, when its turn began. That it makes every swap that it should, in the right order and only once for each bay, is only tested.
+- A plan's order brings its stock up to its reserve, plus a spare for each bay that's down or will be due by the delivery, and no higher. The sum is proved. That each plan orders by it every day, with its own figures and bays, is only tested.
+- Plans record each swap and order that they make, and no others.
+- Plans act only as a day closes, and each day that you leave or finish on closes once. That they then take exactly one turn is only tested.
+- A new game starts with no plans.
+- A `wait` stops on any day with a new warning in a bay, a data loss, or news of a batch without a plan. Otherwise it runs for the days that you asked for, or to day 120.
 
 These are about what's hidden:
-- The curves and a secret seed are unsealed only as your game ends, by the command that finishes it or by your leaving. No other command finishes a second game, or runs one ahead.
-- Until then, the code that words replies can learn only what has happened so far, and today's health of a drive that you hold. That health is the same whatever the drive's future is, and a warning stays until the drive fails.
+- The true curves and a secret seed are read out only as your game ends, when you finish it or leave. No command runs a second game ahead to see what will fail.
+- Until then, replies can draw only on what has happened so far, and on today's health of the drives that you hold.
+- A drive's health shows no warning or failure before its day, and a warning stays until the drive fails.
 - A plan can learn only of the failures that have happened so far. It sees no warning and no curve.
-- The curves are used to decide when drives fail, and not to pick the first drives' ages or how a drive warns. That the curves get random numbers of their own is only tested.
+- The curves decide when drives fail. They aren't used to pick the first drives' ages or how a drive warns. That the curves get random numbers of their own is only tested.
 
-Those four stop at world.stet, which holds the seal, and at game.stet, which holds the calendar. A new way to reach a secret from either has to be listed in package.stet or main.stet, but a change inside a listed function is caught only as far as that function's claims go. They say nothing of timing, of what can be inferred from the failures so far, or of someone who knows the seed. A search of all 2^63 seeds would find a secret one from the first drives' ages.
+Those five trust the few functions in world.stet and game.stet that may read a secret, which package.stet and main.stet list. A leak inside one of them could get past the proofs. Nor do the proofs cover the time that a reply takes, what can be inferred from the failures so far, or someone who knows the seed. A search of all 2^63 seeds would find a secret one from the first drives' ages.
 
 And these are about the server:
-- Handling one player's input, turn or departure changes no other player's game, and doesn't send to, pause or close another's connection. A turn answers at most one line.
-- Handling a player's input, turn or departure logs a first line exactly when it starts a game, and one second line exactly when it sends that game's report or ends the game without one. That a shutdown does so for every game is only tested.
-- A first line is given a seed exactly when the player chose it. A report hands the log its game's own seed, day and total, and a score exactly on day 120. That the lines then say so, and match the report's words, is only tested.
+- Handling one player's input or departure changes no other player's game, and doesn't send to, pause or close another's connection. Each player's turn answers at most one line.
+- A game gets one first line in the log as it starts. It gets one second line when its report is sent, or when the server drops it with no report.
+- The figures that are handed to the log are the game's own: its seed, day and total, and a score exactly on day 120. A first line is handed the seed exactly when the player chose it.
 - No index, sum or range in the program's own code can go out of bounds, apart from the checks below. Libraries aren't covered.
 
+The words of the log's lines, their match with the report, and that a shutdown logs every game are only tested. It isn't proved that the server notices when a player has gone, and at present it can miss one who disconnects with lines still unanswered. That player keeps a place, and the game gets no second line, until the server stops (see REVIEWS.md).
+
 ## What's checked at run time
-Four assumptions would stop the server if they were false:
+These assumptions would stop the server if they were false:
 - No draw gives a life of more than 10,000 days, and no curve needs a reserve of more than 8 spares. Both are also tested on every curve.
 - The counts of drives bought and of connections fit in 64 bits.
 - The listener has a port.
