@@ -35,3 +35,23 @@ Each of these was tried. None is counted as a bug.
 - Each was replayed with its orders and no swaps, and had the same failure days. Waste was exact in the 201 games where the replay showed every pulled drive's failure.
 - The policy's figures were level with par on 500 seeds. On average, par beat ages 10% lower, ages 10% and 20% higher, one more spare, and never swapping.
 - Numbers at and past their limits, signs and leading zeros, odd bytes, lines around 1,024 bytes and in pieces, a line of 200 MB, half-closed connections, input after `quit`, a shutdown with a player who doesn't read, and a restart on the same port.
+
+## 2027-01-07, a second review, of c0e9ea9
+No new bug was found. The program wasn't changed. The bug above is still there: 20 of 20 such players kept their places.
+
+### For the owner to decide
+Each of these was tried. None is counted as a bug.
+- **May a paused terminal lose the log's lines?** Run the server as README.md shows, with its log on the terminal. A player types `new`. Press Ctrl-S, have the player type `end`, and press Ctrl-Q a second later. The "finished" line never comes, so that game's secret seed is lost (3 times out of 3). Only with the next line does the log say "1 lines weren't written". NOTES.md says that up to 1 MB of an unread log is kept, but none is kept for a terminal. That's the server library's way of logging. With the log piped through `cat` to the same terminal, the line was kept.
+- **Should a plan swap a working drive for a spare that's already due?** After `new 42`, `plan A 40 2`, `plan B 58 1`, `plan C 81 0` and `order A 40`, wait. On day 44 the plan pulls seven working drives of age 40, and fits spares of age 40, one of them "with a warning". Each costs an early swap and the waste, and gains nothing. NOTES.md allows it. The policy's own figures never did it on 500 seeds.
+- **Should a player who ignores the curves be able to beat par?** Set `never 2` for each batch, and swap each drive that has a warning whenever a `wait` stops. That was under par on 299 of the seeds from 0 to 499 and over on 199, and 224 points under on average. With the policy's figures in place of `never 2`, it was under par on 475. Par ignores warnings, so "under par" doesn't show that a trainee has learned the ages.
+- **Should `quit` on day 120 give the report?** A player who has played every day and types `quit` gets only "Goodbye.", and the log says "abandoned", with no total. NOTES.md allows it.
+
+### Tried, with no bug found
+- The lives of 88,200 spares and 7,200 first drives, on 300 seeds, fitted the revealed curves. Mirror partners' lives were unrelated, and 51% of the first drives' failures had a warning in the 10 days before.
+- On average over 500 seeds, par beat one spare fewer and no reserve. It was about level with `never` in place of its ages of 90 or more.
+- 400 random scripts, 40 at a time, were sent in random pieces by clients that read late. Each got the same bytes as when it was typed a line at a time, and every game had its two lines in the log. Some had lines that were too long and ended in `end` or `quit`.
+- With 900 clients sending the slowest commands, another player waited 2.2 s at most. A signal in the middle of that still logged every game.
+- 20,000 visits each got a different secret seed, and memory stayed at 2.3 MB.
+- A second Ctrl-C, and a shutdown with a player whose replies are stuck, each logged the game but not its player's "left" line.
+- Limits of 256 and 1,024 open files, a log on a full device or a closed pipe, a server suspended for 70 s, a newcomer during a shutdown, a reader at 4 KB a second, a million blank lines, and resets after no line or one.
+- Telnet's opening bytes, a byte order mark, an HTTP request, bad `--listen` values, and README.md's first example.
