@@ -348,6 +348,23 @@ test "a game is logged as abandoned however its player goes, before the left lin
   })
 }
 
+test "a player who closes with lines unanswered is logged as gone within seconds" with scenarios {
+  with_server(() => {
+    log = log_of(() => {
+      type_lines("ann", ["new 7"])
+      _ = write_bytes("ann", "help\n".repeat(20_000), 0s)
+      wait(1s)
+      scenarios.close("ann")
+    })
+
+    expect log == [
+      "player 3 started a game with seed 7",
+      "player 3 abandoned seed 7 on day 1",
+      "player 3 left (reset)",
+    ]
+  })
+}
+
 test "a game that's quit on day 120 is abandoned, and has no score" with scenarios {
   with_server(() => {
     log = log_of(() => {

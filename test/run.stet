@@ -1,6 +1,7 @@
 // Plays against the built server over real sockets: the largest game, a flood, a full house, a
-// log that nobody reads and a shutdown in the middle of 1,000 games.
+// log that nobody reads, a shutdown in the middle of 1,000 games, and players who vanish.
 import exec
+import io
 import net
 import settings
 import tasks
@@ -147,16 +148,26 @@ fn with_server<E>(port: net.Port, log: exec.Stdio, play: fn() fails E) {
   stop_server(server)
 }
 
+// Sends the commands, and reads until the replies have `awaited`.
+fn ask(player: net.Conn, commands: Str, awaited: Str) {
+  player.add(commands)
+  var received = List<u8>()
+  while not received.contains(awaited) {
+    received.extend(player.next() else panic("the server hung up"))
+  }
+}
+
 // Returns once the game has started.
 fn join_and_start(port: net.Port, seed: Int) -> net.Conn {
   player = net.connect("127.0.0.1", port)
-  player.add("new {seed}\n")
-  var received = List<u8>()
-  while not received.contains("[day 1 ") {
-    received.extend(player.next() else panic("the server hung up"))
-  }
-
+  ask(player, "new {seed}\n", "[day 1 ")
   player
+}
+
+// All that the log says of one player.
+fn story_of(id: Int, log: [Str]) -> Text {
+  prefix = "player {id} "
+  log.filter_map(line => line.strip_prefix(prefix)).join("; ")
 }
 
 fn shut_down_a_full_house(port: net.Port) {
@@ -174,14 +185,82 @@ fn shut_down_a_full_house(port: net.Port) {
 
   lines = log.lines()
   for id in 1..=1000 {
-    prefix = "player {id} "
-    story = lines.filter_map(line => line.strip_prefix(prefix)).join("; ")
+    story = story_of(id, lines)
     seed = "seed {5000 + id}"
     check(
       story == "joined; started a game with {seed}; abandoned {seed} on day 1; left (closed)",
       "each game has its two lines, and not: {story}",
     )
   }
+}
+
+const log_file = "drives.log"
+
+// Returns the log's file once `phrase` is in it that many times, which may take a few seconds.
+fn log_with(phrase: Str, times: Int = 1) -> Text {
+  for _ in 0..100 {
+    log = io.read_text(log_file)
+    if log.count(phrase) >= times { return log }
+    _ = tasks.sleep(50ms)
+  }
+
+  panic("expected that the log has '{phrase}' {times} times")
+}
+
+// The system decides whether a player's close reaches the server as a reset.
+fn check_abandoned(id: Int, log: [Str]) {
+  story = story_of(id, log)
+  check(
+    story.replace("(reset)", "(closed)")
+      == "joined; started a game with seed 7; abandoned seed 7 on day 1; left (closed)",
+    "player {id} abandons the game and leaves, and not: {story}",
+  )
+}
+
+fn leave_with_lines_unanswered(port: net.Port) {
+  for (lines, linger, is_reset) in [
+    ("status\n".repeat(3), 0s, false),
+    ("status\n".repeat(10), 0s, false),
+    ("status\n".repeat(300), 0s, false),
+    ("status\n".repeat(2), 0s, true),
+    ("help\n".repeat(20_000), 1s, false),
+  ] {
+    with_server(port, log: :file(log_file, :truncate), () => {
+      player = join_and_start(port, seed: 7)
+      player.add(lines)
+      if linger > 0s { _ = tasks.sleep(linger) }
+      if is_reset { net.reset(player) } else { Net.close(player) }
+      check_abandoned(1, log_with(" left ").lines())
+    })
+  }
+}
+
+// There are more visitors than places, so the last ones need the first ones' places.
+fn play_while_visitors_vanish(port: net.Port) {
+  player = join_and_start(port, seed: 42)
+  for _ in 0..1500 {
+    visitor = net.connect("127.0.0.1", port)
+    check(ends_within(10s, () => ask(visitor, "", "[no game")), "every visitor is greeted")
+    ask(visitor, "new 7\n", "[day 1 ")
+    visitor.add("status\n".repeat(10))
+    Net.close(visitor)
+  }
+
+  log = log_with(" left ", times: 1500)
+  lines = log.lines()
+  for id in 2..=1501 { check_abandoned(id, lines) }
+  check(finish(player, "wait\n").starts_with("Day 2.\n"), "the first player's game goes on")
+}
+
+fn finish_sending_and_read_on(port: net.Port) {
+  replies = converse(port, "new 7\n" + "status\n".repeat(3) + "order A 2\nend\n")
+  check(replies.count("\n[") == 1 + 6, "the greeting and all six replies come")
+  check(
+    story_of(1, log_with(" left ").lines())
+      == "joined; started a game with seed 7; finished seed 7 on day 1: total 40, no score; "
+        + "left (closed)",
+    "a player who has only finished sending finishes the game",
+  )
 }
 
 fn main() {
@@ -197,4 +276,7 @@ fn main() {
 
   with_server(port, log: :pipe, () => play_while_the_log_is_stuck(port))
   shut_down_a_full_house(port)
+  with_server(port, log: :file(log_file, :truncate), () => finish_sending_and_read_on(port))
+  leave_with_lines_unanswered(port)
+  with_server(port, log: :file(log_file, :truncate), () => play_while_visitors_vanish(port))
 }
