@@ -365,6 +365,44 @@ test "a player who closes with lines unanswered is logged as gone within seconds
   })
 }
 
+type Pasted = status | help | new_game | end | wait | quit | typo | too_long | half_a_line
+type Repeats = Int where 1 <= it <= 200
+
+fn Pasted.text(self) -> Text {
+  match self {
+    :status | :help | :end | :wait | :quit | :typo => "{@name}\n"
+    :new_game => "new 8\n"
+    :too_long => "x".repeat(1100) + "\n"
+    :half_a_line => "sta"
+  }
+}
+
+type Paste = List<(Pasted, Repeats)> where it.size <= 4
+
+// The opening fills the connection, or nearly does, so that the server is left holding any kind of
+// reply.
+test "whatever a player pastes before closing, each game ends once and the player leaves" (
+  opening: Repeats,
+  paste: Paste,
+  has_read: Bool,
+) with scenarios {
+  set_time_limit(120s)
+  with_server(() => {
+    log = log_of(() => {
+      type_lines("ann", ["new 7"])
+      lines = paste.map(((pasted, repeats)) => pasted.text().repeat(repeats)).join("")
+      _ = write_bytes("ann", "help\n".repeat(opening) + lines, if has_read { 1s } else { 0s })
+      scenarios.close("ann")
+    })
+
+    expect log.size % 2 == 1 and log[log.size - 1].starts_with("player 3 left (")
+    for at in 1..log.size by 2 {
+      expect log[at - 1].starts_with("player 3 started ")
+      expect log[at].words().get(2) is some("finished" | "abandoned")
+    }
+  })
+}
+
 test "a game that's quit on day 120 is abandoned, and has no score" with scenarios {
   with_server(() => {
     log = log_of(() => {

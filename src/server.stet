@@ -58,6 +58,14 @@ spec fn is_owed_a_line(players: Map<PlayerId, Player>, id: PlayerId) -> Bool {
     and (player.session.is_playing() or player.held_reply?.milestone is some(:finished(_)))
 }
 
+// A paused connection has no idle timeout, and doesn't report its end. So a player must be due
+// another turn, or be waiting for room to send, or be read from, or else nothing would wake them.
+spec fn will_be_heard_from(server: Server, id: PlayerId) -> Bool {
+  server.ready.has(id)
+    or last Conns<PlayerId>.send(_, id, _) returned :full
+    or last Conns<PlayerId>.pause(_, id, is_paused) returned _ and not is_paused
+}
+
 // Whose event this is. A newcomer gets the next id.
 spec fn owner_of(event: conns.Event<PlayerId>, last_id: PlayerId) -> PlayerId {
   match event {
@@ -88,6 +96,11 @@ fn Server.handle(edit self, take event: conns.Event<PlayerId>) {
   claim before Conns<PlayerId>.send(_, to, _) { to == owner }
   claim before Conns<PlayerId>.pause(_, paused, _) { paused == owner }
   claim Conns<PlayerId>.close never called
+
+  // No event strands a player, or costs anyone a turn.
+  claim Conns<PlayerId>.pause never called or will_be_heard_from(self, owner)
+  claim if old event is :writable(_) { will_be_heard_from(self, owner) }
+  claim @ready.has_all(old @ready)
 
   // No event starts a game, and one that ends a game logs its second line, once.
   spec was_owed = is_owed_a_line(old @players, owner)
@@ -134,6 +147,11 @@ fn Server.take_turn(edit self, id: PlayerId) {
   claim before Conns<PlayerId>.send(_, to, _) { to == id }
   claim before Conns<PlayerId>.pause(_, paused, _) { paused == id }
   claim before Conns<PlayerId>.close(_, closed) { closed == id }
+
+  // No turn strands a player, and one who's dropped gives up the connection's place.
+  claim if (old @players).has(id) { will_be_heard_from(self, id) }
+  claim if (old @players).has(id) and not @players.has(id) { Conns<PlayerId>.close called }
+  claim @ready.has_all(old @ready)
 
   // A player's first and second lines take turns in the log, and none is left out.
   spec was_owed = is_owed_a_line(old @players, id)
