@@ -20,6 +20,7 @@
 14. Each game that starts gets exactly one first line in the log, and then exactly one second line, however it ends.
 15. From the log alone, the fleet of any game that's over can be brought up.
 16. A "finished" line in the log agrees with the report that its player was sent.
+17. However I go, my place is freed.
 
 ## Other rules
 - A drive is known by its batch, the day that it arrives and its place in that delivery, as in B17-2. An order on another day gets other drives, so the policy shares only the first drives' luck with the player.
@@ -48,6 +49,7 @@
 - Each game has one batch with a shape of 1.2 to 1.8, one of 2.5 to 4 and one of 5 to 8. The scales, of 45 to 60, 65 to 80 and 90 to 110 days, are dealt out separately.
 - Every reply but a goodbye ends with one line that starts with `[`. A line of more than 1,024 bytes, with its ending, is refused.
 - A game ends with no report at `quit`, even on day 120, or with its connection, which is closed after two silent hours, or a minute of not taking replies. Beyond 1,000 players, a newcomer waits for a place.
+- Within a few seconds of a player's close or reset, any game gets its second line, the "left" line follows and the place is free. Lines that weren't answered yet may be dropped. A client that has only finished sending, and still reads, gets every reply.
 - There's no limit for each address, since a class may share one. So one client can take all 1,000 places.
 - A chosen seed is logged as its game starts, since that game is practice and its player knows it already.
 - A game is logged as finished when its report is handed to the connection, read or not. If a player is so far behind that the report is still held back when the connection or the server closes, the game is logged as abandoned.

@@ -95,7 +95,9 @@ fn Server.handle(edit self, take event: conns.Event<PlayerId>) {
   // A game ends with its connection, so it leaves the other connections alone as well.
   claim before Conns<PlayerId>.send(_, to, _) { to == owner }
   claim before Conns<PlayerId>.pause(_, paused, _) { paused == owner }
-  claim Conns<PlayerId>.close never called
+  claim before Conns<PlayerId>.close(_, closed) {
+    closed == owner and last Conns<PlayerId>.send returned :closed
+  }
 
   // No event strands a player, or costs anyone a turn.
   claim Conns<PlayerId>.pause never called or will_be_heard_from(self, owner)
@@ -108,7 +110,11 @@ fn Server.handle(edit self, take event: conns.Event<PlayerId>) {
   claim before log_game(whose, line) { whose == owner and was_owed and line is :abandoned(_, _) }
 
   match take event {
-    :accepted(connection, _) => @welcome(take connection)
+    :accepted(connection, _) => {
+      prove not was_owed
+      @welcome(take connection)
+      prove not is_owed_a_line(@players, owner)
+    }
     :data(id, bytes) => {
       edit player = @players.get(id) else return
       player.received.extend(bytes)
@@ -131,6 +137,9 @@ fn Server.handle(edit self, take event: conns.Event<PlayerId>) {
 }
 
 fn Server.welcome(edit self, take connection: net.Conn) {
+  claim @last_id == old @last_id + 1 and affects_only(@last_id, old @players, @players)
+  claim log_game never called and not is_owed_a_line(@players, @last_id)
+
   @last_id += 1
   id = @last_id
   if not @connections.add(id, take connection) { return }
@@ -155,8 +164,17 @@ fn Server.take_turn(edit self, id: PlayerId) {
 
   // A player's first and second lines take turns in the log, and none is left out.
   spec was_owed = is_owed_a_line(old @players, id)
-  claim log_game.calls.size == Int(was_owed != is_owed_a_line(@players, id))
-  claim before log_game(whose, line) { whose == id and (line is :started(_)) != was_owed }
+  claim before log_game(whose, line) {
+    whose == id and (line is :started(_)) == (not was_owed and log_game never called)
+  }
+
+  // A game gets both in one turn if its player turns out to have gone as it starts.
+  claim if not @players.has(id)
+      and any Session.answer(_, _) returned reply { reply.milestone is some(:started(_)) } {
+    log_game.calls.size == 2
+  } else {
+    log_game.calls.size == Int(was_owed != is_owed_a_line(@players, id))
+  }
 
   // A game is logged as finished only once the connection has taken a reply.
   claim before log_game(_, line) {
@@ -213,13 +231,17 @@ fn Server.send(edit self, id: PlayerId, take reply: Reply) {
     not reply.is_last and not is_owed_a_line(@players, id)
   }
 
-  match @connections.send(id, reply.text) {
-    :queued => {
-      if reply.milestone is some(:finished(outcome)) { log_game(id, :finished(outcome)) }
-      if reply.is_last { @hang_up(id) } else { @ready.add(id) }
-    }
-    :full | :closed => if edit @players.get(id) is some(player) { player.held_reply = reply }
+  sent = @connections.send(id, reply.text)
+  if sent is :queued {
+    if reply.milestone is some(:finished(outcome)) { log_game(id, :finished(outcome)) }
+    if reply.is_last { @hang_up(id) } else { @ready.add(id) }
+    return
   }
+
+  if edit @players.get(id) is some(player) { player.held_reply = reply }
+
+  // The player has gone, and no event would say so while the connection is paused.
+  if sent is :closed { @hang_up(id) }
 }
 
 fn Server.hang_up(edit self, id: PlayerId) {
@@ -230,6 +252,10 @@ fn Server.hang_up(edit self, id: PlayerId) {
 
 // Every way of leaving comes through here, so no game goes without its second line in the log.
 fn Server.remove_player(edit self, id: PlayerId) {
+  claim not @players.has(id) and affects_only(id, old @players, @players)
+  claim log_game.calls.size == Int(is_owed_a_line(old @players, id))
+  claim before log_game(whose, line) { whose == id and line is :abandoned(_, _) }
+
   player = @players.swap_remove(id) else return
   if player.held_reply?.milestone is some(:finished(unsent)) {
     log_game(id, :abandoned(unsent.seed, unsent.day))
