@@ -436,6 +436,70 @@ test "on the day that a wait stops, the player acts before the plans do" {
   expect session.say("wait").starts_with("Day 3.\n")
 }
 
+fn with_plans_of_55_2(seed: Seed) -> Session {
+  var session = playing(seed)
+  for line in ["plan A 55 2", "plan B 55 2", "plan C 55 2"] { _ = session.say(line) }
+  session
+}
+
+test "a wait stops on the day after a plan fits a spare with a warning, and just once" {
+  var session = with_plans_of_55_2(195)
+  expect session.say("wait 120") == """
+    Plan: Ordered 1 of batch A, to arrive on day 4.
+    Plan: Ordered 1 of batch B, to arrive on day 6.
+    Plan: Ordered 1 of batch C, to arrive on day 9.
+    Day 2.
+    FAILED: bay 304 (B0-20) at age 28.
+    Plan: Bay 304: pulled failed B0-20, fitted B1-1 at age 1 with a warning.
+    Plan: Ordered 1 of batch B, to arrive on day 7.
+    Day 3.
+    Warnings: 304 (B1-1) since day 2.
+    Oldest: A in 303 at age 27, B in 102 at age 31, C in 106 at age 28.
+    On order: 1 A on day 4, 1 B on day 6, 1 B on day 7, 1 C on day 9.
+    [day 3 of 120 | spares A:1 B:0 C:1]
+
+    """
+  expect session.say("wait 120").starts_with("Day 4.\n") and session.day() == 9
+}
+
+test "a warning on a spare that the player fits stops nothing" {
+  var session = playing(195)
+  _ = session.say("wait 120")
+  expect session.say("swap 304").contains("fitted B1-1 at age 1 with a warning.\n[day 2 ")
+  expect session.say("wait 120").starts_with("Day 4.\nFAILED: bay 304 (B1-1) at age 3.\n")
+}
+
+test "the player can swap a warned spare that a plan fitted, before it fails" {
+  var session = with_plans_of_55_2(72)
+  expect session.say("wait 120").contains("\nWarnings: 305 (C1-1) since day 22.\n")
+  expect session.day() == 27
+  expect session.say("swap 305")
+    .starts_with("Bay 305: pulled working C1-1, fitted C26-1 at age 1.\n")
+}
+
+test "that stop changes nothing for a player who only waits" {
+  ending = waits_under(["plan A 55 2", "plan B 55 2", "plan C 55 2"], 72).join("")
+  expect row(ending, "total")[0] == 5786 and ending.contains("\nScore: 833 over par.")
+}
+
+test "a warned spare that's fitted on the day that a wait leaves stops it, even once it has failed" {
+  var session = with_plans_of_55_2(0)
+  while session.day() < 77 { _ = session.say("wait 120") }
+  expect session.say("wait 120") == """
+    Plan: Bay 205: pulled working A22-1, fitted A60-1 at age 17 with a warning.
+    Plan: Ordered 1 of batch A, to arrive on day 80.
+    Plan: Ordered 1 of batch B, to arrive on day 82.
+    Day 78.
+    FAILED: bay 205 (A60-1) at age 18.
+    Down: 205 (A60-1).
+    Warnings: 102 (B27-1) since day 77, 206 (B35-1) since day 43.
+    Oldest: A in 303 at age 44, B in 102 at age 51, C in 204 at age 54.
+    On order: 1 C on day 79, 1 A on day 80, 1 B on day 82.
+    [day 78 of 120 | spares A:1 B:2 C:2]
+
+    """
+}
+
 // Sets the plans on day 1, and returns the reply to each `wait 120` until the game is over.
 fn waits_under(plans: [Text], seed: Seed) -> List<Text> {
   var session = playing(seed), replies = List<Text>()
