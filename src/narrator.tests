@@ -193,7 +193,7 @@ pub fn Narrator.close_day(edit self) -> Text {
 }
 
 pub fn Narrator.wait(edit self, days: Int) -> Text {
-  var told = @close_day(), news = ""
+  var actions = @close_day(), told = copy actions, news = ""
   for night in 1..=days {
     (morning, batches) = @next_day()
     news = morning
@@ -202,7 +202,7 @@ pub fn Narrator.wait(edit self, days: Int) -> Text {
     }
 
     if night == days or news.contains("WARNING") or news.contains("DATA LOST") { break }
-    if batches.any(batch => not @plans.has(batch)) { break }
+    if batches.any(batch => not @plans.has(batch)) or actions.contains("with a warning") { break }
     actions = @close_day()
     if news != "" or actions != "" { told.add("Day {@model.day}.\n{news}{actions}") }
   }

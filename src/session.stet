@@ -191,6 +191,14 @@ spec fn is_eventful(game: Game, plans: Plans) -> Bool {
   }
 }
 
+// A bay has a warning that wasn't in it at the player's last turn, however it got there.
+spec fn has_unseen_warning(game: Game, last_turn: Game) -> Bool {
+  any bay: Bay {
+    game.health(game.bays[bay]) is :warning(since)
+      and (since > last_turn.day or game.bays[bay] != last_turn.bays[bay])
+  }
+}
+
 // A plan sees to its own batch's stock and failures. Any other news is for the player.
 fn needs_player(item: News, plans: Plans) -> Bool {
   match item.event {
@@ -206,6 +214,11 @@ fn wait(edit game: Game, plans: Plans, days: Days) -> Text {
 
   // The plans act on each day that it leaves, before the next one begins.
   claim before Game.next_day(_) { close_day.calls.size == Game.next_day.calls.size + 1 }
+
+  // A warning is never in a bay for more than one night before the player gets a turn.
+  claim every close_day(evening, _) returned _ {
+    if has_unseen_warning(evening, old game) { game.day == evening.day + 1 }
+  }
 
   // It never passes a day that needs the player, and stops early at no other.
   claim before close_day(today, _) { today.day == (old game).day or not is_eventful(today, plans) }
