@@ -21,6 +21,8 @@
 15. From the log alone, the fleet of any game that's over can be brought up.
 16. A "finished" line in the log agrees with the report that its player was sent.
 17. However I go, my place is freed.
+18. When a drive in a bay gets a warning, or a plan fits one that has a warning, I get a turn by the next day, unless the game is over.
+19. Where my waits stop changes neither par nor, if I set plans and then only wait, my total.
 
 ## Other rules
 - A drive is known by its batch, the day that it arrives and its place in that delivery, as in B17-2. An order on another day gets other drives, so the policy shares only the first drives' luck with the player.
@@ -32,7 +34,7 @@
 - A spare that dies on the shelf costs only its purchase price.
 - A warning stays until its drive fails or is swapped. A true one comes up to 10 days ahead.
 - An order is refused if it would arrive after day 120, or take a batch past 99 spares on the shelf and on order.
-- A warning on a spare shows in `racks` and when the spare is fitted. It doesn't stop a `wait`, even if a plan fits that spare on the way, and a swap still takes the oldest spare.
+- A warning on a spare shows in `racks` and when the spare is fitted. It stops no `wait` while the spare is on the shelf, or if the player fits it. A swap, even a plan's, still takes the oldest spare.
 - A `swap` of several bays serves each once, in the order that they're first named, and judges each when its turn comes. A mirror's only working drive gets just the refusal about the mirror, even if it has no spare either.
 - A `wait` always stops on day 120, and the next one ends the game. The report on a game that's ended early has the curves, and the policy's costs over the same days, with a "No score" line in place of the score.
 - Par uses the age, for each batch, with the lowest expected cost per day in the long run on the true curve. It has no hindsight, so a careful or lucky player can beat it. An age of 150 days or more, which no drive reaches in a game, is reported as "never".
@@ -43,6 +45,7 @@
 - Plans do what the policy would with their figures, and never touch a batch without a plan. The player's own orders count as stock. What would be refused is skipped silently, and judged again the next day.
 - A drive is due from the day that it reaches the plan's age, counting its time on the shelf. A plan swaps a bay once a day at most, even if the spare that it fits is already due.
 - A `wait` stops for a new warning in any bay, a data loss and any news of a batch without a plan, and the player then acts before the plans do. A planned batch's deliveries, dead spares and failures don't stop it.
+- A `wait` also stops on the day after a plan fits a spare that has a warning, even if that drive has failed by then. That includes the plans' actions on the day that the `wait` leaves. No line gives the reason.
 - A `wait`'s reply starts with the plans' actions on the day that it leaves. Then comes each day passed that had news or actions, as "Day N.", its news and its actions, and then the day on which it stops. The actions of a game's final day come before the report.
 - In the report, "your age" is the last age that was set for the batch in this game, even if its plan was then turned off. "extra" compares it with the age under "swap at", even where that's a "never" that stands for 150 days or more. It's rounded to the nearest whole percent, and is never below 0%. Both are "-" for a batch that never had a plan.
 - A player may choose the seed, and such a game is practice. Any other game gets a secret seed.

@@ -19,7 +19,7 @@ Connect with any line client, such as `nc 127.0.0.1 7070`, and type `help` for t
     Bay 101: pulled working A0-1, fitted A1-1 at age 3.
     [day 4 of 120 | spares A:2 B:1 C:1]
 
-You can also give a batch a standing plan. `plan A 40 2` replaces batch A's failed drives, swaps the others at age 40, and orders ahead with 2 spares in reserve. The age may be `never`. `plan A off` removes the plan, and `plan` lists all three. Plans act as each day closes, after you do, and a `wait` goes on past a planned batch's deliveries, dead spares and failures. After `new 7`:
+You can also give a batch a standing plan. `plan A 40 2` replaces batch A's failed drives, swaps the others at age 40, and orders ahead with 2 spares in reserve. The age may be `never`. `plan A off` removes the plan, and `plan` lists all three. Plans act as each day closes, after you do, and a `wait` goes on past a planned batch's deliveries, dead spares and failures. Plans ignore warnings, so if one fits a spare that has a warning, the `wait` stops on the next day. After `new 7`:
 
     plan C never 1
     Plan for C: no early swaps, keep 1.
@@ -72,7 +72,7 @@ These are about plans. That the plans which act are the ones that you last set, 
 - Plans record each swap and order that they make, and no others.
 - Plans act only as a day closes, and each day that you leave or finish on closes once. That they then take exactly one turn is only tested.
 - A new game starts with no plans.
-- A `wait` stops on any day with a new warning in a bay, a data loss, or news of a batch without a plan. Otherwise it runs for the days that you asked for, or to day 120.
+- A `wait` stops on any day with a new warning in a bay, a data loss, or news of a batch without a plan. It also stops on the day after a plan fits a spare that has a warning. Otherwise it runs for the days that you asked for, or to day 120.
 
 These are about what's hidden:
 - The true curves and a secret seed are read out only as your game ends, when you finish it or leave. No command runs a second game ahead to see what will fail.

@@ -60,6 +60,8 @@ fn Game.first_day_in(take world: World) -> Game {
   Game { world, bays, stock: Batch.all.map(batch => Drive { batch, arrives_on: 1, number: 1 }) }
 }
 
+pub spec fn Game.has_world_of(self, other: Game) -> Bool { identical(@world, other.world) }
+
 pub fn Game.health(self, drive: Drive) -> Health {
   // A drive that was pulled, or made up, would be a free sample of its curve.
   proved require @bays.has(drive) or @stock.has(drive)
@@ -217,6 +219,13 @@ pub fn Game.next_day(edit self) {
   claim @down_days == old @down_days + all_bays.count(bay => (old self).is_down(bay))
   claim @data_losses
     == old @data_losses + all_bays.count(bay => (old self).loses_data_on(bay, @day))
+
+  // A warning in a bay is either today's, or was there yesterday.
+  claim every bay: Bay {
+    if @health(@bays[bay]) is :warning(since) {
+      since == @day or (old self).health(@bays[bay]) == :warning(since)
+    }
+  }
 
   // Nothing else is recorded, so nothing of a later day can be.
   claim identical(self, Game {

@@ -39,7 +39,8 @@ pub fn instructions() -> Text {
     replaces its batch's failed drives, swaps those that have reached AGE (1 to
     {max_swap_age}, or never), and orders ahead, with KEEP spares (0 to {max_reserve}) in reserve.
     It ignores warnings. A wait stops for a warning, a data loss or any news of
-    a batch without a plan. The final report grades each batch's last AGE.
+    a batch without a plan, and on the day after a plan fits a spare that has a
+    warning. The final report grades each batch's last AGE.
 
     Points that you pay for each of these (the fewer the better):
     {prices}

@@ -407,7 +407,7 @@ test "a game that's quit on day 120 is abandoned, and has no score" with scenari
   with_server(() => {
     log = log_of(() => {
       type_lines("ann", ["new 42", "plan A 55 2", "plan B 55 2", "plan C 55 2"])
-      _ = send("ann", "wait 120\n".repeat(14) + "quit\n")
+      _ = send("ann", "wait 120\n".repeat(15) + "quit\n")
     })
 
     expect log == [

@@ -33,7 +33,7 @@ spec fn is_to_be_swapped(plans: Plans, game: Game, bay: Bay) -> Bool {
 pub fn take_turn(plans: Plans, edit game: Game) -> List<Action> {
   // All that it learns of any drive's fate is whether a bay is down, so it sees no warning.
   claim never uses World.fate except [Game.is_down, Game.swap]
-  claim game.day == (old game).day
+  claim game.day == (old game).day and game.has_world_of(old game)
 
   // It never touches a batch without a plan, or pulls a working drive that's younger than the age.
   claim before Game.order(_, batch, _) { plans[Int(batch)] is not none }
@@ -47,6 +47,15 @@ pub fn take_turn(plans: Plans, edit game: Game) -> List<Action> {
     == Game.swap.calls.count(call => call.result is not none) + Game.order.calls.size
   claim every Game.swap(_, bay) returned _ {
     result.any(action => action is :swap(told, _, _) and told == bay)
+  }
+
+  claim every action in result {
+    if action is :swap(told, _, _) { Game.swap(_, told) returned _ }
+  }
+
+  claim every bay: Bay {
+    game.bays[bay] == (old game).bays[bay]
+      or result.any(action => action is :swap(told, _, _) and told == bay)
   }
 
   claim every Game.order(_, batch, quantity) returned arrival {

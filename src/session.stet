@@ -177,10 +177,26 @@ fn Session.set_plan(edit self, batch: Batch, plan: Plan?) -> Text {
   view.plan_line(batch, plan)
 }
 
-// The plans act after whatever the player typed today. Returns a line for each thing that they did.
-fn close_day(edit game: Game, plans: Plans) -> Text {
+data Closing {
+  lines: Text,                 // One for each thing that the plans did.
+  has_fitted_a_warning: Bool,  // The news won't tell of it, since it began on the shelf.
+}
+
+// The plans act after whatever the player typed today.
+fn close_day(edit game: Game, plans: Plans) -> Closing {
+  claim result.has_fitted_a_warning
+    == any Game.swap(_, bay) returned _ { game.health(game.bays[bay]) is :warning(_) }
+  claim result.has_fitted_a_warning or every bay: Bay {
+    game.bays[bay] == (old game).bays[bay] or game.health(game.bays[bay]) is not :warning(_)
+  }
+
   actions = take_turn(plans, edit game)
-  actions.map(action => view.plan_action(game, action)).join("")
+  Closing {
+    lines: actions.map(action => view.plan_action(game, action)).join(""),
+    has_fitted_a_warning: actions.any(action => {
+      action is :swap(bay, _, _) and game.health(game.bays[bay]) is :warning(_)
+    }),
+  }
 }
 
 // There's a warning, a data loss or any news of a batch without a plan.
@@ -207,8 +223,8 @@ fn needs_player(item: News, plans: Plans) -> Bool {
   }
 }
 
-// Stops early at news that needs the player, and at the last day, so that the player always gets to
-// act on it before the plans do.
+// Stops early at news that needs the player, on the day after a plan fits a drive with a warning,
+// and at the last day. The player then gets to act before the plans do.
 fn wait(edit game: Game, plans: Plans, days: Days) -> Text {
   require game.day < last_day
 
@@ -223,19 +239,33 @@ fn wait(edit game: Game, plans: Plans, days: Days) -> Text {
   // It never passes a day that needs the player, and stops early at no other.
   claim before close_day(today, _) { today.day == (old game).day or not is_eventful(today, plans) }
   claim (old game).day < game.day <= (old game).day + days
-  claim game.day == min((old game).day + days, last_day) or is_eventful(game, plans)
+  claim game.day == min((old game).day + days, last_day)
+    or is_eventful(game, plans)
+    or (last close_day returned latest and latest.has_fitted_a_warning)
 
   until = min(game.day + days, last_day)
-  var passed = close_day(edit game, plans)
+  var closing = close_day(edit game, plans), passed = copy closing.lines
   loop {
+    invariant closing.has_fitted_a_warning or not has_unseen_warning(game, old game)
+    invariant last close_day returned latest and latest == closing
+    invariant every close_day(evening, _) returned _ {
+      if has_unseen_warning(evening, old game) {
+        closing.has_fitted_a_warning and evening.day == game.day
+      }
+    }
+
     game.next_day()
     news = view.news(game)
     morning = news.map(item => item.line).join("")
-    if game.day >= until or news.any(item => needs_player(item, plans)) {
-      return passed + stopping_day(game, morning)
-    }
+    is_needed = closing.has_fitted_a_warning or news.any(item => needs_player(item, plans))
+    if game.day >= until or is_needed { return passed + stopping_day(game, morning) }
 
-    lines = morning + close_day(edit game, plans)
+    prove not is_eventful(game, plans)
+    prove every bay: Bay { not view.happened_today(game, :warning, batch_of(bay)) }
+    prove every bay: Bay { game.health(game.bays[bay]) != :warning(game.day) }
+    prove not has_unseen_warning(game, old game)
+    closing = close_day(edit game, plans)
+    lines = morning + closing.lines
     if not lines.is_empty() { passed.add("Day {game.day}.\n{lines}") }
   }
 }
@@ -254,7 +284,7 @@ fn Session.finish(edit self) -> Reply {
   proved require @game is not none
 
   var game = @game.take() else panic("only a game can be finished")
-  actions = close_day(edit game, @plans)
+  actions = close_day(edit game, @plans).lines
   final_report = report.render(game.finish(), @was_seed_chosen, @last_plans)
   @reply(actions + final_report.text, milestone: :finished(final_report.outcome))
 }

@@ -271,6 +271,7 @@ test "help gives the rules, lead times and prices, and its examples work" {
 
   expect text.contains("plan BATCH AGE KEEP") and text.contains("plan BATCH off")
   expect text.contains("AGE (1 to\n149, or never), and orders ahead, with KEEP spares (0 to 8)")
+  expect text.contains("on the day after a plan fits a spare that has a\nwarning.")
 
   examples = text.lines().filter_map(line => line.cut_text("as in: ").1)
   expect examples.size == 3
@@ -536,8 +537,8 @@ test "they're level with par on any seed, however long each wait is" (seed: Seed
 
 test "one age for every batch is over par, and the plans still act on the last day" {
   replies = waits_under(["plan A 55 2", "plan B 55 2", "plan C 55 2"], 42)
-  expect replies.size == 15 and replies[13].contains("\n[day 120 of 120")
-  ending = replies[14]
+  expect replies.size == 16 and replies[14].contains("\n[day 120 of 120")
+  ending = replies[15]
   expect ending.starts_with("Plan: Bay 205: pulled working A65-1, fitted A109-1 at age 11.\n")
   expect player_counts(ending) == [71, 42, 1611, 23, 1, 0]
   expect row(ending, "total")[0] == 6911 and ending.contains("\nScore: 1169 over par.")
