@@ -1,5 +1,5 @@
 // Plays against the built server over real sockets: the largest game, a flood, a full house, a
-// log that nobody reads, a shutdown in the middle of 1,000 games, and players who vanish.
+// log that nobody reads, a shutdown in the middle of 1,000 games, players who vanish and hang-ups.
 import exec
 import io
 import net
@@ -129,13 +129,20 @@ fn play_while_the_log_is_stuck(port: net.Port) {
   check(finish(player, commands) == converse(port, "new 42\n" + commands), "a game goes on")
 }
 
-fn start_server(port: net.Port, log: exec.Stdio) -> exec.Child {
+fn server_words(port: net.Port) -> List<Text> {
   program = Env.get("PROGRAM") else panic("PROGRAM isn't set")
-  command = exec.any_program(program, ["--listen", "127.0.0.1:{port}"])
-  :started(server) = exec.start(command, exec.Start { output: :pipe, error: log })
-    else panic("the server didn't start")
+  ["{program}", "--listen", "127.0.0.1:{port}"]
+}
+
+// Returns once the server has said that it's listening.
+fn launch(command: exec.Command, options: exec.Start) -> exec.Child {
+  :started(server) = exec.start(command, options) else panic("the server didn't start")
   if Exec.stream(server, :output)?.next() is none { panic("the server didn't start") }
   server
+}
+
+fn start_server(port: net.Port, log: exec.Stdio) -> exec.Child {
+  launch(exec.any_command(server_words(port)), exec.Start { output: :pipe, error: log })
 }
 
 fn stop_server(server: exec.Child) {
@@ -263,6 +270,49 @@ fn finish_sending_and_read_on(port: net.Port) {
   )
 }
 
+// The server is on a terminal of its own, with its log in a file.
+fn hang_up_during_a_game(port: net.Port, hang_up: fn(exec.Child)) {
+  options = exec.Start {
+    output: :terminal,
+    error: :file(log_file, :truncate),
+    input_permit: exec.any_input(),
+  }
+
+  server = launch(exec.any_command(server_words(port)), options)
+  player = net.connect("127.0.0.1", port)
+  ask(player, "new\nwait 1\n", "[day 2 ")
+  hang_up(server)
+  check(read_to_end(player) == "The server is shutting down.\n", "the player is told of a hang-up")
+  check(exec.wait_for_end(server) is :exited(0), "a hang-up stops the server cleanly")
+
+  story = story_of(1, io.read_text(log_file).lines())
+  seed = story.cut_text("abandoned seed ").1?.words().first()?.to_int() else panic("it's logged")
+  check(
+    story
+      == "joined; started a game with a secret seed; abandoned seed {seed} on day 2; left (closed)",
+    "a hang-up logs the game, and not: {story}",
+  )
+}
+
+fn send_sighup(server: exec.Child) {
+  check(Exec.signal(server, :hup, group: false) is :done, "the signal is sent")
+}
+
+fn close_terminal(server: exec.Child) {
+  Net.close(Exec.stream(server, :output) else panic("it has a terminal"))
+}
+
+fn hang_up_under_nohup(port: net.Port) {
+  options = exec.Start { output: :pipe, error: :file(log_file, :truncate) }
+  server = launch(exec.any_program("nohup", server_words(port)), options)
+  player = net.connect("127.0.0.1", port)
+  ask(player, "new\nwait 1\n", "[day 2 ")
+  send_sighup(server)
+  _ = tasks.sleep(500ms)
+  check(finish(player, "end\n").starts_with("Game over on day 2 "), "under nohup, a game goes on")
+  stop_server(server)
+}
+
 fn main() {
   port = settings.port("PORT") else panic("PORT isn't set")
   with_server(port, log: :default, () => {
@@ -279,4 +329,7 @@ fn main() {
   with_server(port, log: :file(log_file, :truncate), () => finish_sending_and_read_on(port))
   leave_with_lines_unanswered(port)
   with_server(port, log: :file(log_file, :truncate), () => play_while_visitors_vanish(port))
+  hang_up_under_nohup(port)
+  hang_up_during_a_game(port, send_sighup)
+  hang_up_during_a_game(port, close_terminal)
 }
