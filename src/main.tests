@@ -1,5 +1,6 @@
 // These tests run the real main on a simulated network and clock.
 import tasks
+import unix
 import server/scenarios { checkpoint, send_sigterm, wait, write_bytes }
 import ./session { Session }
 
@@ -435,6 +436,34 @@ test "a shutdown abandons the games that are on, and no others" with scenarios {
       "player 4 abandoned seed 42 on day 4",
     ]
     expect log[5..].sorted() == ["player 3 left (closed)", "player 4 left (closed)"]
+  })
+}
+
+// A terminal that closes usually sends its signal more than once.
+test "every signal that asks for a stop tells the players, and logs every game" with scenarios {
+  scenarios.run(main, autostart: false, () => {
+    server = scenarios.start_command("--listen 127.0.0.1:8090")
+    wait(1s)
+    for player in ["playing", "idle", "behind"] { join(player) }
+    type_lines("playing", ["new 7", "wait"])
+    type_lines("behind", ["new 8"])
+    _ = write_bytes("behind", "help\n".repeat(3000), 0s)
+    wait(5s)
+
+    since = checkpoint()
+    signal: unix.SignalKind = each(:term, :int, :hup)
+    for _ in 0..each(1, 2) {
+      server.signal(signal)
+      wait(100ms)
+    }
+
+    expect server.wait_for_exit(5s) == 0
+    for player in ["playing", "idle"] {
+      expect send(player, "") == "The server is shutting down.\n"
+    }
+
+    expect since.log_lines().filter(line => not line.contains(" left ")).sorted()
+      == ["player 1 abandoned seed 7 on day 2", "player 3 abandoned seed 8 on day 1"]
   })
 }
 
