@@ -54,6 +54,7 @@
 - A game ends with no report at `quit`, even on day 120, or with its connection, which is closed after two silent hours, or a minute of not taking replies. Beyond 1,000 players, a newcomer waits for a place.
 - Within a few seconds of a player's close or reset, any game gets its second line, the "left" line follows and the place is free. Lines that weren't answered yet may be dropped. A client that has only finished sending, and still reads, gets every reply.
 - There's no limit for each address, since a class may share one. So one client can take all 1,000 places.
+- SIGTERM, Ctrl-C and SIGHUP each give the same shutdown, except that a server started under `nohup` ignores SIGHUP. Any other signal that ends the server, such as SIGKILL or SIGQUIT, kills it outright, and the games that are on get no second line.
 - A chosen seed is logged as its game starts, since that game is practice and its player knows it already.
 - A game is logged as finished when its report is handed to the connection, read or not. If a player is so far behind that the report is still held back when the connection or the server closes, the game is logged as abandoned.
 - A log that nobody reads never stops the games. Up to 1 MB of it is kept for later, and then lines are dropped, a game's among them, and one line says how many.

@@ -37,6 +37,8 @@ The final report grades the last age that you set for each batch, by how much mo
 
 A game with a seed that you chose is practice, since another game of that seed shows its curves. The final report says whether the seed was chosen or secret.
 
+Ctrl-C, SIGTERM or a hang-up (SIGHUP, which closing the server's terminal sends) shuts the server down: it tells the players, logs their games and exits with 0. Under `nohup`, it goes on through a hang-up.
+
 There's no sign-in and no limit for each address, so serve it only on a network that you trust. Nothing is saved.
 
 ## The log

@@ -42,7 +42,9 @@ fn main() {
   _serving = serving.begin()
   listener = net.listen(address.host, address.port)
   bound = Sockets.local_address(listener)?.endpoint() else panic("a TCP listener has a port")
-  _ = sockets.until_signal([:term, :int], 10s, () => {
+
+  // A signal that was ignored at startup, as :hup is under nohup, stays ignored.
+  _ = sockets.until_signal([:term, :int, :hup], 10s, () => {
     Console.line("listening on {address.line_with_port(bound.port)}")
     server.run(listener)
   })
