@@ -1,5 +1,6 @@
 // Plays against the built server over real sockets: the largest game, a flood, a full house, a
-// log that nobody reads, a shutdown in the middle of 1,000 games, players who vanish and hang-ups.
+// log that nobody reads, a shutdown in the middle of 1,000 games, players who vanish, and a
+// terminal that's closed or paused.
 import exec
 import io
 import net
@@ -313,6 +314,49 @@ fn hang_up_under_nohup(port: net.Port) {
   stop_server(server)
 }
 
+const readme: [u8] = embed "../README.md"
+
+// README.md's line for starting the server, with this build and port.
+fn documented_command(port: net.Port) -> exec.Command {
+  text = readme.utf8_lossy()
+  line = text.lines().first_where(line => line.starts_with("    tmp/main "))
+    else panic("README.md shows how to start the server")
+  exec.any_shell("sh", line.replace("tmp/main", `exec "$PROGRAM"`).replace(":7070", ":{port}"))
+}
+
+fn pause_the_terminal_during_a_game(port: net.Port) {
+  (ctrl_s, ctrl_q) = ([u8(19)], [u8(17)])
+  io.save(log_file, "an earlier run\n")
+  server = launch(documented_command(port), exec.Start {
+    output: :terminal,
+    error: :terminal,
+    input_permit: exec.any_input(),
+  })
+
+  terminal = Exec.stream(server, :output) else panic("it has a terminal")
+  player = net.connect("127.0.0.1", port)
+  ask(player, "new\n", "[day 1 ")
+  terminal.add(ctrl_s)
+  _ = tasks.sleep(100ms)
+  report = finish(player, "end\n")
+  _ = tasks.sleep(1s)
+  terminal.add(ctrl_q)
+
+  seed = report.cut_text("The seed was ").1?.cut(',').0 else panic("the report has the seed")
+  check(
+    log_with(" left ") == """
+      an earlier run
+      player 1 joined
+      player 1 started a game with a secret seed
+      player 1 finished seed {seed} on day 1: total 0, no score
+      player 1 left (closed)
+
+      """,
+    "both of the game's lines are added to the log's file",
+  )
+  stop_server(server)
+}
+
 fn main() {
   port = settings.port("PORT") else panic("PORT isn't set")
   with_server(port, log: :default, () => {
@@ -332,4 +376,5 @@ fn main() {
   hang_up_under_nohup(port)
   hang_up_during_a_game(port, send_sighup)
   hang_up_during_a_game(port, close_terminal)
+  pause_the_terminal_during_a_game(port)
 }
