@@ -24,6 +24,8 @@
 18. When a drive in a bay gets a warning, or a plan fits one that has a warning, I get a turn by the next day, unless the game is over.
 19. Where my waits stop changes neither par nor, if I set plans and then only wait, my total.
 
+Rules 14 and 15 are about a server that isn't killed outright. The log keeps the lines that they call for, except as the last rule below says.
+
 ## Other rules
 - A drive is known by its batch, the day that it arrives and its place in that delivery, as in B17-2. An order on another day gets other drives, so the policy shares only the first drives' luck with the player.
 - The drives in the racks on day 1 are 1 to 30 days old, and each batch starts with one free spare.
@@ -57,4 +59,4 @@
 - SIGTERM, Ctrl-C and SIGHUP each give the same shutdown, except that a server started under `nohup` ignores SIGHUP. Any other signal that ends the server, such as SIGKILL or SIGQUIT, kills it outright, and the games that are on get no second line.
 - A chosen seed is logged as its game starts, since that game is practice and its player knows it already.
 - A game is logged as finished when its report is handed to the connection, read or not. If a player is so far behind that the report is still held back when the connection or the server closes, the game is logged as abandoned.
-- A log that nobody reads never stops the games. Up to 1 MB of it is kept for later, and then lines are dropped, a game's among them, and one line says how many.
+- A log that nobody reads never stops the games, so it can lose lines, a game's among them. A terminal loses them once it has been paused or behind for a quarter of a second. A pipe or a socket has up to 1 MB kept for it, and loses what's beyond that, what's unread once its reader has gone, and what's still kept when the server is killed. It may also lose what's still unread 5 seconds into a shutdown. A file loses them only if it can't be written, so README.md's way of starting the server appends to one.

@@ -3,7 +3,9 @@
 A training game about when to replace disks. You run 24 simulated drives in mirrored pairs for 120 days. They come from three batches, each with its own hidden Weibull wear-out curve. Each day you see failures, warnings and spares, and you order, swap or wait. At the end the server reveals the curves. If you reached day 120, it scores your waste and losses against the best fixed-age policy for them.
 
     stet build
-    tmp/main --listen 127.0.0.1:7070
+    tmp/main --listen 127.0.0.1:7070 2>> drives.log
+
+That appends the log to a file, because a terminal or a pipe [can lose lines](#when-lines-can-be-lost), and a secret game's seed with them. Watch it with `tail -f drives.log`. If the server doesn't start, the reason is in that file too.
 
 Connect with any line client, such as `nc 127.0.0.1 7070`, and type `help` for the commands and prices. `new` starts a game with a secret seed, and `new 42` always gives the same fleet:
 
@@ -53,7 +55,15 @@ The log, on standard error, tells who joined and left, and has two lines for eac
     player 1 abandoned seed 7558556306828546787 on day 2
     player 1 left (closed)
 
-A game is "finished" if it ended with a report, and the total and score are the report's. It's "abandoned" if it ended without one: at `quit`, with its connection or at a shutdown. To go over a game, type `new` and the seed in its second line. A secret seed is logged only there, since it would give the curves away while the game is on.
+A game is "finished" if it ended with a report, and the total and score are the report's. It's "abandoned" if it ended without one: at `quit`, with its connection or at a shutdown. To go over a game, type `new` and the seed in its second line. A secret seed is logged only there, since it would give the curves away while the game is on. Players are numbered from 1 again each time that the server starts.
+
+### When lines can be lost
+Games mustn't wait for the log, so the server drops lines that it can't write, even a game's.
+- **A file** loses them only if it can't be written, as on a full disk.
+- **A terminal** has nothing kept for it. If it's paused, as by Ctrl-S, or falls behind for a quarter of a second, lines are dropped until it takes them again.
+- **A pipe or a socket** has up to 1 MB kept for it, and lines beyond that are dropped. What's kept can also be lost, however little, if it's still unread 5 seconds into a shutdown, or if the server is killed outright. Once the reader has gone, every line is lost.
+
+If the log takes lines again while the server runs, one says how many were dropped. Lines that are lost at a shutdown may go uncounted, and the exit code is still 0. Wherever the log goes, a server that's killed outright, as by `kill -9`, writes no second line for the games that are on.
 
 ## What's proved
 These are about the game itself. That your commands are read correctly, and that the replies tell the truth, is only tested.
@@ -107,7 +117,7 @@ These assumptions would stop the server if they were false:
 - The report's "your age" and "extra". The percentage is compared with a plain sum, on generated curves and ages.
 - That each reply during a game is true and says nothing more. Whole games are compared, byte for byte, with a narrator that words them from a plain model's past.
 - Reading commands, the prices and the final report.
-- That the log has only the lines shown above, in that order, and that a logged seed brings up the same fleet. That games go on when nobody reads the log.
+- That the log has only the lines shown above, in that order, and that a logged seed brings up the same fleet. That games go on when nobody reads the log, and that the command at the top keeps a game's lines while the terminal is paused.
 - That players don't hold each other up, with floods, slow readers and 1,000 connections, and the limits on time and places.
 
 ## The code
