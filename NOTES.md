@@ -1,7 +1,7 @@
 # Notes
 
 ## Open questions
-- May the log name a secret seed while its game is on? The ticket on logging asks each game's first line to say which fleet it's on. But whoever reads a seed can type `new SEED` and `end` to get its curves, which rule 2 forbids. So for now that line says "started a game with a secret seed", and the second line gives the seed, however the game ends. The cost is that a secret seed is lost if the server is killed outright during its game.
+None.
 
 ## Rules that must always hold
 1. With the same seed, a drive fails on the same day, whatever I do and whatever I look at.
@@ -57,6 +57,6 @@ Rules 14 and 15 are about a server that isn't killed outright. The log keeps the
 - Within a few seconds of a player's close or reset, any game gets its second line, the "left" line follows and the place is free. Lines that weren't answered yet may be dropped. A client that has only finished sending, and still reads, gets every reply.
 - There's no limit for each address, since a class may share one. So one client can take all 1,000 places.
 - SIGTERM, Ctrl-C and SIGHUP each give the same shutdown, except that a server started under `nohup` ignores SIGHUP. Any other signal that ends the server, such as SIGKILL or SIGQUIT, kills it outright, and the games that are on get no second line.
-- A chosen seed is logged as its game starts, since that game is practice and its player knows it already.
+- A chosen seed is logged as its game starts, since that game is practice and its player knows it already. A secret seed stays out of the log until its game is over, so it's lost if the server is killed outright before then.
 - A game is logged as finished when its report is handed to the connection, read or not. If a player is so far behind that the report is still held back when the connection or the server closes, the game is logged as abandoned.
 - A log that nobody reads never stops the games, so it can lose lines, a game's among them. A terminal loses them once it has been paused or behind for a quarter of a second. A pipe or a socket has up to 1 MB kept for it, and loses what's beyond that, what's unread once its reader has gone, and what's still kept when the server is killed. It may also lose what's still unread 5 seconds into a shutdown. A file loses them only if it can't be written, so README.md's way of starting the server appends to one.
