@@ -72,12 +72,17 @@ pub fn take_turn(plans: Plans, edit game: Game) -> List<Action> {
 
   var actions = List<Action>()
   for bay in down + due {
+    invariant actions.size == Game.swap.calls.count(call => call.result is not none)
+
     action = Action.swap(bay, removed: game.bays[bay], had_failed: game.is_down(bay))
     game.swap(bay) catch _ { continue }  // It's tried again tomorrow.
     actions.push(action)
   }
 
+  spec swaps = actions.size
   for batch in Batch.all {
+    invariant actions.size == swaps + Game.order.calls.size
+
     plan = plans[Int(batch)] else continue
     if plan.order_ahead(edit game, batch) is some(action) { actions.push(action) }
   }

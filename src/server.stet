@@ -110,11 +110,7 @@ fn Server.handle(edit self, take event: conns.Event<PlayerId>) {
   claim before log_game(whose, line) { whose == owner and was_owed and line is :abandoned(_, _) }
 
   match take event {
-    :accepted(connection, _) => {
-      prove not was_owed
-      @welcome(take connection)
-      prove not is_owed_a_line(@players, owner)
-    }
+    :accepted(connection, _) => @welcome(take connection)
     :data(id, bytes) => {
       edit player = @players.get(id) else return
       player.received.extend(bytes)

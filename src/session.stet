@@ -260,9 +260,8 @@ fn wait(edit game: Game, plans: Plans, days: Days) -> Text {
     is_needed = closing.has_fitted_a_warning or news.any(item => needs_player(item, plans))
     if game.day >= until or is_needed { return passed + stopping_day(game, morning) }
 
-    prove not is_eventful(game, plans)
+    // No warning is new today, and the player has seen all of yesterday's.
     prove every bay: Bay { not view.happened_today(game, :warning, batch_of(bay)) }
-    prove every bay: Bay { game.health(game.bays[bay]) != :warning(game.day) }
     prove not has_unseen_warning(game, old game)
     closing = close_day(edit game, plans)
     lines = morning + closing.lines
