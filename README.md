@@ -97,12 +97,12 @@ Those five trust the few functions in world.stet and game.stet that may read a s
 
 And these are about the server:
 - Handling one player's input or departure changes no other player's game, and doesn't send to, pause or close another's connection. Each player's turn answers at most one line.
-- After a player's turn, the server is always left to give another, to wait for room to send, or to read from the connection. So it never stops attending to one. When it drops a player in a turn, it closes the connection.
+- A turn always leaves its player due another, waiting for room to send, or being read from. A turn that drops its player closes the connection.
 - A game gets one first line in the log as it starts. It gets one second line when its report is sent, or when the server drops it with no report.
 - The figures that are handed to the log are the game's own: its seed, day and total, and a score exactly on day 120. A first line is handed the seed exactly when the player chose it.
 - No index, sum or range in the program's own code can go out of bounds, apart from the checks below. Libraries aren't covered.
 
-The words of the log's lines, their match with the report, and that a shutdown logs every game are only tested. That a player's close or reset is noticed within a few seconds, and frees the place, also depends on the connection library, and is only tested.
+The words of the log's lines, their match with the report, and that a shutdown logs every game are only tested. That a player's close or reset is noticed within a few seconds, and frees the place, also depends on the event loop and the connection library, and is only tested.
 
 ## What's checked at run time
 These assumptions would stop the server if they were false:
