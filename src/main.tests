@@ -508,32 +508,94 @@ test "players who come and go at once each get their own lines, in order" with s
   })
 }
 
-// The connection is full at the shutdown, so the last reply is never sent. The padding decides
-// whether that's a game's opening or its report.
+// Has ann send more than the connection can hold the replies to, and read only once the server is
+// shutting down. So the reply that's being held back is never sent. Returns those that were.
+fn shut_down_while_behind(lines: Str) -> Text {
+  var received = write_bytes("ann", lines, 0s).bytes()
+  wait(5s)
+  (_, rest) = tasks.all(
+    () => send_sigterm(),
+    () => {
+      wait(100ms)
+      write_bytes("ann", "", 1s).bytes()
+    },
+  )
+
+  received.extend(rest)
+  received.utf8_lossy()
+}
+
+// The padding decides whether the reply that's held back is a game's opening or its report.
 test "a game is logged as finished only if its report was sent" with scenarios {
   with_server(() => {
     padding = "\n".repeat(each(0, 20, 40, 60))
-    var received = List<u8>()
-    log = log_of(() => {
-      received = write_bytes("ann", padding + "new 7\nend\n".repeat(150), 0s).bytes()
-      wait(5s)
-      (_, rest) = tasks.all(
-        () => send_sigterm(),
-        () => {
-          wait(100ms)
-          write_bytes("ann", "", 1s).bytes()
-        },
-      )
+    var received = ""
+    log = log_of(() => received = shut_down_while_behind(padding + "new 7\nend\n".repeat(150)))
 
-      received.extend(rest)
-    })
-
-    reports = received.utf8_lossy().count("to play this fleet again.")
+    reports = received.count("to play this fleet again.")
     expect 0 < reports < 150
     expect log.join("\n") == finished_at_once.repeat(reports) + """
       player 3 started a game with seed 7
       player 3 abandoned seed 7 on day 1
       player 3 left (closed)
       """
+  })
+}
+
+test "a game whose report is held back is abandoned on the day that it ended" with scenarios {
+  with_server(() => {
+    padding = "\n".repeat(40)
+    var received = ""
+    log = log_of(() => {
+      received = shut_down_while_behind(padding + "new 7\nwait\nend\n".repeat(150))
+    })
+
+    // The last game's wait was answered, so it's the report that was held back.
+    reports = received.count("to play this fleet again.")
+    expect 0 < reports < 150 and received.count("\nDay 2.\n") == reports + 1
+
+    started = "player 3 started a game with seed 7\n"
+    finished = "player 3 finished seed 7 on day 2: total 160, no score\n"
+    expect log.join("\n")
+      == (started + finished).repeat(reports)
+        + "{started}player 3 abandoned seed 7 on day 2\nplayer 3 left (closed)"
+  })
+}
+
+test "quit on day 120 gets only a goodbye, and hangs up" with scenarios {
+  with_server(() => {
+    join("ann")
+    expect send("ann", "new 42\n" + "wait\n".repeat(119))
+      .ends_with("[day 120 of 120 | spares A:0 B:0 C:0]\n")
+
+    reply = write_bytes("ann", "quit\n", 1s)
+    expect reply.bytes() == "Goodbye.\n"
+    expect reply.is_closed()
+  })
+}
+
+test "without an address to listen on, the server exits with 2" with scenarios {
+  scenarios.run(main, autostart: false, () => {
+    refused = scenarios.run_command(each("", "--listen x"))
+    expect refused.exit_code == 2
+    expect not (refused.stdout + refused.stderr).contains("listening on")
+  })
+}
+
+test "on a port that's in use, the server says so and exits with 1" with scenarios {
+  with_server(() => {
+    refused = scenarios.run_command("--listen 127.0.0.1:8090")
+    expect refused.exit_code == 1 and refused.stderr.contains("already in use")
+    expect not (refused.stdout + refused.stderr).contains("listening on")
+  })
+}
+
+test "asked for any free port, the server says which one it has" with scenarios {
+  scenarios.run(main, autostart: false, () => {
+    server = scenarios.start_command("--listen 127.0.0.1:0")
+    wait(1s)
+    port = between(server.stdout(), "listening on 127.0.0.1:", '\n').to_int()
+    scenarios.connect_to("ann", net.Port(port else panic("it's a number")))
+    join("ann")
   })
 }

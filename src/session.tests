@@ -723,3 +723,60 @@ fn news_in(replies: Str) -> List<Str> {
   openings = ["Delivered: ", "Spare ", "FAILED: ", "WARNING: ", "DATA LOST: "]
   replies.lines().filter(line => openings.any(opening => line.starts_with(opening)))
 }
+
+test "a bad command is refused with advice, and costs nothing" {
+  var session = playing(7)
+  for (line, advice) in [
+    ("new x", "A seed has to be a whole number from 0 to 9223372036854775807."),
+    ("wait 121", "The number of days has to be a whole number from 1 to 120."),
+    ("order", "Name a batch and a number, as in: order A 2"),
+    ("order D", "A batch is A, B or C, as in: order A 2"),
+    ("order A 100", "The number of drives has to be a whole number from 1 to 99."),
+    ("swap", "Name the bays, as in: swap 101 203"),
+    ("swap 101 109", "A bay is a number in the racks table, such as 101 or 308."),
+    ("plan D off", "A batch is A, B or C, as in: plan A off"),
+  ] {
+    expect session.say(line) == "Sorry: {advice}\n{day_1}"
+  }
+
+  expect row(session.say("end"), "total")[0] == 0
+}
+
+// On seed 32, spare A1-1 gets its warning on day 2.
+test "a wait goes on past a warning on the shelf, which shows in the racks" {
+  var session = playing(32)
+  expect session.say("wait 120").starts_with("Day 5.\nWARNING: bay 206 (B0-14) at age 27.\n")
+  expect session.say("racks")
+    .contains("\nSpares: A1-1 at age 4 with a warning, B1-1 at age 4, C1-1 at age 4.\n")
+}
+
+test "end finishes the game that day, even if a plan then fits a spare with a warning" {
+  var session = playing(195)
+  for line in ["wait 120", "plan B never 0"] { _ = session.say(line) }
+  ending = session.say("end")
+  expect ending.starts_with("""
+    Plan: Bay 304: pulled failed B0-20, fitted B1-1 at age 1 with a warning.
+    Game over on day 2 of 120. The seed was 195, which you chose.
+
+    """)
+  expect row(ending, "total")[0] == 150
+}
+
+test "a plan swaps a bay only once a day, even if the spare that it fits is already due" {
+  var session = playing(42)
+  for line in ["order A 16", "wait 30", "wait", "plan A 1 0"] { _ = session.say(line) }
+  expect session.say("wait") == """
+    Plan: Bay 101: pulled working A0-1, fitted A1-1 at age 4.
+    Plan: Bay 104: pulled working A0-4, fitted A4-1 at age 1.
+    Plan: Bay 107: pulled working A0-7, fitted A4-2 at age 1.
+    Plan: Bay 202: pulled working A0-10, fitted A4-3 at age 1.
+    Plan: Bay 205: pulled working A0-13, fitted A4-4 at age 1.
+    Plan: Bay 208: pulled working A0-16, fitted A4-5 at age 1.
+    Plan: Bay 303: pulled working A0-19, fitted A4-6 at age 1.
+    Plan: Bay 306: pulled working A0-22, fitted A4-7 at age 1.
+    Day 6.
+    Oldest: A in 101 at age 5, B in 105 at age 29, C in 308 at age 32.
+    [day 6 of 120 | spares A:9 B:1 C:1]
+
+    """
+}
