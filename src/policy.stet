@@ -1,7 +1,7 @@
 // The player's opponent: the best fixed-age policy for the true curves. It plays the same seed by
 // the same rules, and knows the curves, but not any drive's fate. It ignores warnings.
 import ./game { Game }
-import ./plan { Plan, SwapAge, bays_of, max_reserve, take_turn }
+import ./plan { Plan, Plans, SwapAge, bays_of, max_reserve, no_plans, take_turn }
 import ./rules { Batch, Charge, Day }
 import ./tally { Tally }
 import ./world { Curve, Truth }
@@ -79,19 +79,22 @@ pub fn best_plan(batch: Batch, curve: Curve) -> Plan {
   Plan { swap_age, reserve }
 }
 
-pub fn best_plans(truth: Truth) -> List<Plan> {
-  claim result.size == Batch.all.size
+pub fn best_plans(truth: Truth) -> Plans {
+  claim every batch: Batch { result[Int(batch)] is not none }
 
-  Batch.all.map(batch => best_plan(batch, truth.curves[Int(batch)]))
+  var plans = no_plans
+  for batch in Batch.all {
+    plans[Int(batch)] = best_plan(batch, truth.curves[Int(batch)])
+  }
+
+  plans
 }
 
-// Plays the seed by these plans, one for each batch, and ends at the close of `final_day`.
-pub fn play(truth: Truth, plans: [Plan], final_day: Day) -> Tally {
-  require plans.size == Batch.all.size
-
+// Plays the seed by these plans, and ends at the close of `final_day`.
+pub fn play(truth: Truth, plans: Plans, final_day: Day) -> Tally {
   var game = Game.new(truth.seed)
   loop {
-    _ = take_turn([plans[0], plans[1], plans[2]], edit game)
+    _ = take_turn(plans, edit game)
     if game.day >= final_day { return game.finish().tally }
     game.next_day()
   }

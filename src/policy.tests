@@ -1,6 +1,6 @@
+import arrays
 import ./game { Retired }
 import ./model { Model }
-import ./plan { Plans }
 import ./rules { last_day }
 import ./world { Seed, World }
 
@@ -81,7 +81,8 @@ test "an age that costs less than par's has no extra cost" {
 // The cost of 40 games, with each swap age at this percentage of the best one.
 fn cost_with_ages_at(percent: Int) -> i128 {
   List.filled_by(40, seed => World.new(seed).unseal()).sum(truth => {
-    plans = best_plans(truth).map(plan => {
+    plans = arrays.map(best_plans(truth), best => {
+      plan = best else return none
       age = plan.swap_age else return plan
       Plan { ..plan, swap_age: SwapAge.of(age * percent / 100) }  // No drive reaches a higher one.
     })
@@ -149,7 +150,7 @@ test "a planned swap that's refused holds up no other, and is made once the part
 }
 
 test "a policy with no age wastes nothing" {
-  plans = List.filled(3, Plan { swap_age: none, reserve: 2 })
+  plans: Plans = [Plan { swap_age: none, reserve: 2 }; 3]
   tally = play(World.new(each(0..5)).unseal(), plans, last_day)
   expect tally.early_swaps == 0 and tally.wasted_days == 0 and tally.failures > 0
 }
@@ -184,12 +185,13 @@ fn follow(plans: [Plan], edit model: Model, world: World) {
   }
 }
 
-fn play_on_model(seed: Seed, plans: [Plan], final_day: Day) -> Tally {
+fn play_on_model(seed: Seed, plans: Plans, final_day: Day) -> Tally {
+  figures = plans.map(plan => plan else panic("the model needs a plan for every batch"))
   world = World.new(seed)
   var model = Model.new(world)
   for day in 1..=final_day {
     if day > 1 { model.next_day(world) }
-    follow(plans, edit model, world)
+    follow(figures, edit model, world)
   }
 
   model.close_day()
@@ -204,7 +206,7 @@ test "par for a whole game agrees with the model" {
 
 // Young ages and small reserves leave the policy short of spares, so it has to choose among bays.
 test "so does any other plan, to any day" {
-  plans = List.filled(3, Plan { swap_age: each(4, 25, 70), reserve: each(0, 2) })
+  plans: Plans = [Plan { swap_age: each(4, 25, 70), reserve: each(0, 2) }; 3]
   final_day = each(1, 37, last_day)
   expect play(World.new(7).unseal(), plans, final_day) == play_on_model(7, plans, final_day)
 }

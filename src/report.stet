@@ -25,8 +25,8 @@ pub fn render(ending: Ending, was_seed_chosen: Bool, last_plans: Plans) -> Repor
   claim result.outcome.total == ending.tally.total_cost()
   claim (result.outcome.score is not none) == (ending.day == last_day)
 
-  plans = policy.best_plans(ending.truth)
-  par = policy.play(ending.truth, plans, ending.day)
+  par_plans = policy.best_plans(ending.truth)
+  par = policy.play(ending.truth, par_plans, ending.day)
   origin = if was_seed_chosen { "which you chose" } else { "which was secret" }
 
   // Over fewer days, the policy has paid for spares that it never gets to use.
@@ -47,7 +47,7 @@ pub fn render(ending: Ending, was_seed_chosen: Bool, last_plans: Plans) -> Repor
     Game over on day {ending.day} of {last_day}. The seed was {ending.truth.seed}, {origin}.
 
     The true Weibull curves, and the best fixed age to swap each batch, in days:
-    {curves(ending.truth, plans, last_plans)}{key}
+    {curves(ending.truth, par_plans, last_plans)}{key}
 
     Your costs, and those of a policy that swapped at those ages over the same days:
     {costs(ending.tally, par)}
@@ -59,13 +59,13 @@ pub fn render(ending: Ending, was_seed_chosen: Bool, last_plans: Plans) -> Repor
   Report { text, outcome }
 }
 
-fn curves(truth: Truth, plans: [Plan], last_plans: Plans) -> Text {
-  require plans.size == Batch.all.size
+fn curves(truth: Truth, par_plans: Plans, last_plans: Plans) -> Text {
+  proved require every batch: Batch { par_plans[Int(batch)] is not none }
 
   var rows: List<List<Text>> = [["batch", "shape", "scale", "swap at", "keep", "your age", "extra"]]
   for batch in Batch.all {
     curve = truth.curves[Int(batch)]
-    par = plans[Int(batch)]
+    par = par_plans[Int(batch)] else panic("the policy plans every batch")
     yours = last_plans[Int(batch)]
     rows.push([
       batch.letter,

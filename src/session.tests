@@ -524,7 +524,8 @@ test "the policy's figures are level with par, in a few waits" {
 test "they're level with par on any seed, however long each wait is" (seed: Seed, days: Days) {
   set_time_limit(120s)
   var session = playing(seed)
-  for at, plan in policy.best_plans(World.new(seed).unseal()) {
+  for at, best in policy.best_plans(World.new(seed).unseal()) {
+    plan = best else panic("the policy plans every batch")
     reply = session.say(plan_command(Batch.all[at], plan.swap_age, plan.reserve))
     expect reply.starts_with("Plan for ")
   }
