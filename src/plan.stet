@@ -1,6 +1,6 @@
 // A standing plan for a batch, and what it does each day. It knows nothing of the curves.
 import ./game { Game, Quantity }
-import ./rules { Batch, Bay, Day, all_bays, batch_of, last_day }
+import ./rules { Batch, Bay, Day, all_bays, batch_of, bays_of, last_day }
 import ./world { Drive, World, max_starting_age }
 
 // No drive gets older than this in a game.
@@ -116,8 +116,6 @@ fn Plan.order_ahead(self, edit game: Game, batch: Batch) -> Action? {
   day = game.order(batch, quantity) catch _ { panic("a small order that's in time is accepted") }
   :order(batch, quantity, day)
 }
-
-pub fn bays_of(batch: Batch) -> List<Bay> { all_bays.filter(bay => batch_of(bay) == batch) }
 
 fn Plan.is_due(self, drive: Drive, day: Size) -> Bool {
   @swap_age is some(age) and day - drive.arrives_on >= age

@@ -1,8 +1,8 @@
 // The player's opponent: the best fixed-age policy for the true curves. It plays the same seed by
 // the same rules, and knows the curves, but not any drive's fate. It ignores warnings.
 import ./game { Game }
-import ./plan { Plan, Plans, SwapAge, bays_of, max_reserve, no_plans, take_turn }
-import ./rules { Batch, Charge, Day }
+import ./plan { Plan, Plans, SwapAge, max_reserve, no_plans, take_turn }
+import ./rules { Batch, Charge, Day, bays_of }
 import ./tally { Tally }
 import ./world { Curve, Truth }
 
@@ -26,6 +26,11 @@ fn Rates.of(swap_age: Int?, surviving: F64, days_used: F64, days_wasted: F64) ->
   }
 }
 
+// The rates if no drive is ever swapped early.
+fn Rates.until_failure(mean_life: F64) -> Rates {
+  Rates.of(none, surviving: 0.0, days_used: mean_life, days_wasted: 0.0)
+}
+
 // The share of drives that outlive each age.
 fn survival_of(curve: Curve) -> List<F64> {
   List.filled_by(ages_counted, age => (-curve.cumulative_hazard(age)).exp())
@@ -35,7 +40,7 @@ fn survival_of(curve: Curve) -> List<F64> {
 fn best_rates(curve: Curve) -> Rates {
   survival = survival_of(curve)
   mean_life = survival.sum()
-  var best = Rates.of(none, surviving: 0.0, days_used: mean_life, days_wasted: 0.0)
+  var best = Rates.until_failure(mean_life)
   var days_used = 0.0
   for age in 1..ages_counted {
     days_used += survival[age - 1]
@@ -59,7 +64,7 @@ fn rates_at(survival: [F64], swap_age: SwapAge?) -> Rates {
   require survival.size == ages_counted
 
   mean_life = survival.sum()
-  age = swap_age else return Rates.of(none, surviving: 0.0, days_used: mean_life, days_wasted: 0.0)
+  age = swap_age else return Rates.until_failure(mean_life)
   days_used = survival[..age].sum()
   Rates.of(age, survival[age], days_used, mean_life - days_used)
 }

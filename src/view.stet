@@ -2,7 +2,7 @@
 import unicode
 import ./game { Game, Retired }
 import ./plan { Action, Plan, Plans }
-import ./rules { Batch, Bay, Day, all_bays, batch_of, bay_label, last_day, partner_of }
+import ./rules { Batch, Bay, Day, all_bays, batch_of, bay_label, bays_of, last_day, partner_of }
 import ./world { Drive }
 
 // B17-2 is the second drive of batch B that arrived on day 17. The first drives all show day 0.
@@ -120,7 +120,7 @@ pub fn status(game: Game) -> Text {
   })
 
   oldest = Batch.all.filter_map(batch => {
-    working = all_bays.filter(bay => batch_of(bay) == batch and not game.is_down(bay))
+    working = bays_of(batch).filter(bay => not game.is_down(bay))
     bay = try working.max_by(bay => game.bays[bay].age(game.day))
     "{batch.letter} in {bay_label(bay)} at age {game.bays[bay].age(game.day)}"
   })
