@@ -29,8 +29,8 @@ spec fn is_to_be_swapped(plans: Plans, game: Game, bay: Bay) -> Bool {
   game.is_down(bay) or (plan.swap_age is some(age) and game.bays[bay].arrives_on + age <= game.day)
 }
 
-// Carries out the plans for today, and returns what they did, in order.
-pub fn take_turn(plans: Plans, edit game: Game) -> List<Action> {
+// Does what the plans call for today, and returns those actions in order.
+pub fn carry_out(plans: Plans, edit game: Game) -> List<Action> {
   // All that it learns of any drive's fate is whether a bay is down, so it sees no warning.
   claim never uses World.fate except [Game.is_down, Game.swap]
   claim game.day == (old game).day and game.has_world_of(old game)

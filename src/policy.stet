@@ -1,7 +1,7 @@
 // The player's opponent: the best fixed-age policy for the true curves. It plays the same seed by
 // the same rules, and knows the curves, but not any drive's fate. It ignores warnings.
 import ./game { Game }
-import ./plan { Plan, Plans, SwapAge, max_reserve, no_plans, take_turn }
+import ./plan { Plan, Plans, SwapAge, max_reserve, no_plans, carry_out }
 import ./rules { Batch, Charge, Day, bays_of }
 import ./tally { Tally }
 import ./world { Curve, Truth }
@@ -99,7 +99,7 @@ pub fn best_plans(truth: Truth) -> Plans {
 pub fn play(truth: Truth, plans: Plans, final_day: Day) -> Tally {
   var game = Game.new(truth.seed)
   loop {
-    _ = take_turn(plans, edit game)
+    _ = carry_out(plans, edit game)
     if game.day >= final_day { return game.finish().tally }
     game.next_day()
   }

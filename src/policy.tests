@@ -108,7 +108,7 @@ test "the policy swaps a drive on the day that it reaches the age" {
   plans = only_for(:a, Plan { swap_age: 33, reserve: 4 })
   var game = Game.new(1)
   while game.day < last_day {
-    _ = take_turn(plans, edit game)
+    _ = carry_out(plans, edit game)
     game.next_day()
   }
 
@@ -123,7 +123,7 @@ test "a failed drive of a later batch is replaced in time for its partner's plan
   while game.day < 6 { game.next_day() }
   expect game.is_down(23) and not game.is_down(22)
 
-  _ = take_turn(only_for(:b, Plan { swap_age: 1, reserve: 0 }), edit game)
+  _ = carry_out(only_for(:b, Plan { swap_age: 1, reserve: 0 }), edit game)
   expect not game.is_down(23) and game.early_swaps.size == 8
 }
 
@@ -136,13 +136,13 @@ test "a planned swap that's refused holds up no other, and is made once the part
   while game.day < 6 { game.next_day() }
   first_drives = game.bays
 
-  _ = take_turn(plans, edit game)
+  _ = carry_out(plans, edit game)
   expect bays_of(:a).filter(bay => game.bays[bay] == first_drives[bay]) == [9]
 
   while game.day < 14 {
     expect game.is_down(8) and game.bays[9] == first_drives[9]
     game.next_day()
-    _ = take_turn(plans, edit game)
+    _ = carry_out(plans, edit game)
   }
 
   expect not game.is_down(8)
@@ -162,7 +162,7 @@ test "the policy can play any seed to any day" (seed: Seed, final_day: Day) {
   expect tally.wasted_days >= tally.early_swaps and tally.failures >= tally.data_losses
 }
 
-// One day's turn, as NOTES.md words it, in the plain model of the game.
+// What the plans do in one day, as NOTES.md words it, in the plain model of the game.
 fn follow(plans: [Plan], edit model: Model, world: World) {
   bays = List.filled_by(24, bay => bay)
   swap_ages = bays.map(bay => plans[bay % 3].swap_age else 1000)
@@ -236,7 +236,7 @@ test "with no reserve, it still has a spare on the day of each planned swap" {
     var game = Game.new(seed)
     while game.day < last_day
         and (game.failures + game.dead_spares).all(dead => dead.drive.batch != batch) {
-      _ = take_turn(plans, edit game)
+      _ = carry_out(plans, edit game)
       game.next_day()
     }
 

@@ -3,7 +3,7 @@ import ./command { Days, Move }
 import ./game { Game, Quantity }
 import ./help
 import ./milestone { Milestone }
-import ./plan { Plan, Plans, no_plans, take_turn }
+import ./plan { Plan, Plans, no_plans, carry_out }
 import ./report
 import ./rules { Batch, Bay, batch_of, bay_label, last_day, max_stock, partner_of }
 import ./view { Event, News }
@@ -51,7 +51,7 @@ pub fn Session.answer(edit self, line: Str) -> Reply {
   claim before report.render(_, was_seed_chosen, _) { was_seed_chosen == old @was_seed_chosen }
 
   // The plans act once for each day that closes, and a new game has none.
-  claim never uses take_turn except [close_day, report.render]
+  claim never uses carry_out except [close_day, report.render]
   claim close_day.calls.size
     == if (old @game)?.day is some(day) { (@game?.day else day + 1) - day } else { 0 }
   claim if not was_playing and @game is not none { @plans == no_plans and @last_plans == no_plans }
@@ -190,7 +190,7 @@ fn close_day(edit game: Game, plans: Plans) -> Closing {
     game.bays[bay] == (old game).bays[bay] or game.health(game.bays[bay]) is not :warning(_)
   }
 
-  actions = take_turn(plans, edit game)
+  actions = carry_out(plans, edit game)
   Closing {
     lines: actions.map(action => view.plan_action(game, action)).join(""),
     has_fitted_a_warning: actions.any(action => {

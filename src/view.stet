@@ -178,7 +178,7 @@ pub fn ordered(batch: Batch, quantity: Int, arrival: Day) -> Text {
   "Ordered {quantity} of batch {batch.letter}, to arrive on day {arrival}.\n"
 }
 
-// Call it straight after the plans' turn, while each drive that they fitted is still in its bay.
+// Call it straight after the plans act, while each drive that they fitted is still in its bay.
 pub fn plan_action(game: Game, action: Action) -> Text {
   "Plan: " + match action {
     :swap(bay, removed, had_failed) => swapped(game, bay, removed, had_failed)
