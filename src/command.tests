@@ -42,7 +42,7 @@ test "a plan has an age or never, and a reserve, up to their limits" {
   expect parse("plan c Off") == :play(:set_plan(:c, none))
 }
 
-test "any other plan is refused" {
+test "a plan with a word that's missing, extra or out of range is refused" {
   line = each(
     "plan a",
     "plan off",

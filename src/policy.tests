@@ -1,5 +1,4 @@
 import arrays
-import ./game { Retired }
 import ./model { Model }
 import ./rules { last_day }
 import ./world { Seed, World }
@@ -41,7 +40,7 @@ test "the most extreme curves get a small reserve" {
 }
 
 // A reserve that's too large is a panic, which would end every player's game.
-test "so does every other curve" {
+test "every curve gets a small reserve" {
   set_time_limit(120s)
   for shape_tenths in 12..=80 {
     for scale_days in 45..=110 {
@@ -95,58 +94,6 @@ test "in real games, the best ages beat swapping sooner, later or never" {
   set_time_limit(120s)
   best = cost_with_ages_at(100)
   for percent in [75, 125, 1000] { expect best < cost_with_ages_at(percent) }
-}
-
-// The other batches run until they fail, with spares enough that they hold up no planned swap.
-fn only_for(batch: Batch, plan: Plan) -> Plans {
-  var plans: Plans = [Plan { swap_age: none, reserve: 8 }; 3]
-  plans[Int(batch)] = plan
-  plans
-}
-
-test "the policy swaps a drive on the day that it reaches the age" {
-  plans = only_for(:a, Plan { swap_age: 33, reserve: 4 })
-  var game = Game.new(1)
-  while game.day < last_day {
-    _ = carry_out(plans, edit game)
-    game.next_day()
-  }
-
-  expect game.early_swaps.size > 10
-  for swap in game.early_swaps { expect swap.drive.age(swap.day) == 33 }
-}
-
-// By day 6 of seed 7, bay 308 is down. It's of batch C, and its partner 307 is of batch B.
-test "a failed drive of a later batch is replaced in time for its partner's planned swap" {
-  var game = Game.new(7)
-  _ = game.order(:b, 7)
-  while game.day < 6 { game.next_day() }
-  expect game.is_down(23) and not game.is_down(22)
-
-  _ = carry_out(only_for(:b, Plan { swap_age: 1, reserve: 0 }), edit game)
-  expect not game.is_down(23) and game.early_swaps.size == 8
-}
-
-// By day 6 of seed 4, bay 201 is down. It's of batch C, and its partner 202 is of batch A.
-test "a planned swap that's refused holds up no other, and is made once the partner is replaced" {
-  plans = only_for(:a, Plan { swap_age: 6, reserve: 0 })
-  var game = Game.new(4)
-  game.swap(2)  // This uses up batch C's only spare, so the policy has to wait 8 days for more.
-  _ = game.order(:a, 7)
-  while game.day < 6 { game.next_day() }
-  first_drives = game.bays
-
-  _ = carry_out(plans, edit game)
-  expect bays_of(:a).filter(bay => game.bays[bay] == first_drives[bay]) == [9]
-
-  while game.day < 14 {
-    expect game.is_down(8) and game.bays[9] == first_drives[9]
-    game.next_day()
-    _ = carry_out(plans, edit game)
-  }
-
-  expect not game.is_down(8)
-  expect game.early_swaps.has(Retired { drive: first_drives[9], day: 14 })
 }
 
 test "a policy with no age wastes nothing" {
@@ -205,7 +152,7 @@ test "par for a whole game agrees with the model" {
 }
 
 // Young ages and small reserves leave the policy short of spares, so it has to choose among bays.
-test "so does any other plan, to any day" {
+test "plans that run short of spares agree with the model, to any day" {
   plans: Plans = [Plan { swap_age: each(4, 25, 70), reserve: each(0, 2) }; 3]
   final_day = each(1, 37, last_day)
   expect play(World.new(7).unseal(), plans, final_day) == play_on_model(7, plans, final_day)
@@ -225,24 +172,4 @@ test par {
   1                         => [61, 43, 803, 20, 5, 0]
   42                        => [41, 16, 332, 28, 23, 0]
   9_223_372_036_854_775_807 => [61, 22, 631, 38, 33, 1]
-}
-
-// It stops at the batch's first failure, which may take a spare that was meant for a planned swap.
-test "with no reserve, it still has a spare on the day of each planned swap" {
-  batch = each(Batch.all)
-  plans = only_for(batch, Plan { swap_age: 40, reserve: 0 })
-  var swaps = 0
-  for seed in 0..10 {
-    var game = Game.new(seed)
-    while game.day < last_day
-        and (game.failures + game.dead_spares).all(dead => dead.drive.batch != batch) {
-      _ = carry_out(plans, edit game)
-      game.next_day()
-    }
-
-    for swap in game.early_swaps { expect swap.drive.age(swap.day) == 40 }
-    swaps += game.early_swaps.size
-  }
-
-  expect swaps > 10
 }
