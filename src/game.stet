@@ -97,12 +97,12 @@ pub fn Game.lost_data_today(self, bay: Bay) -> Bool {
 }
 
 // A mirror loses data once on the day that it loses its last working drive, and on no other day.
-pub fn data_is_lost_with_the_last_copy(game: Game, bay: Bay, day: Day) -> Bool {
-  claim result
-
-  partner = partner_of(bay)
-  losses = Int(game.loses_data_on(bay, day)) + Int(game.loses_data_on(partner, day))
-  losses == Int(max(game.failure_day(bay), game.failure_day(partner)) == day)
+pub proof fn data_is_lost_with_the_last_copy(game: Game, bay: Bay, day: Day) {
+  spec partner = partner_of(bay)
+  claim if game.failure_day(bay) returns own and game.failure_day(partner) returns partners {
+    Int(game.loses_data_on(bay, day)) + Int(game.loses_data_on(partner, day))
+      == Int(max(own, partners) == day)
+  }
 }
 
 pub fn Game.is_on_shelf(self, drive: Drive) -> Bool {
@@ -112,7 +112,6 @@ pub fn Game.is_on_shelf(self, drive: Drive) -> Bool {
 }
 
 pub fn Game.spares(self, batch: Batch) -> Int {
-  claim result >= 0
   claim result == @stock.count(drive => drive.batch == batch and drive.arrives_on <= @day)
 
   @stock.count(drive => drive.batch == batch and @is_on_shelf(drive))
@@ -204,8 +203,6 @@ pub fn Game.next_day(edit self) {
 
   claim @day == old @day + 1 and @bays == old @bays and @early_swaps == old @early_swaps
   claim @stock == (old @stock).filter(drive => @day < @world.failure_day(drive))
-  claim @failures.size
-    == (old @failures).size + @bays.count(drive => @world.failure_day(drive) == @day)
   claim @failures
     == old @failures
       + @bays
