@@ -5,7 +5,7 @@ import ./help
 import ./milestone { Milestone }
 import ./plan { Plan, Plans, no_plans, carry_out }
 import ./report
-import ./rules { Batch, Bay, batch_of, bay_label, last_day, max_stock, partner_of }
+import ./rules { Batch, Bay, batch_of, last_day }
 import ./view { Event, News }
 import ./world { Seed, World }
 
@@ -103,13 +103,11 @@ pub fn Session.abandon(take self) -> Milestone? {
   :abandoned(ending.truth.seed, ending.day)
 }
 
-pub fn Session.refuse(self, reason: Str) -> Reply { @reply(refusal(reason)) }
-
-fn refusal(reason: Str) -> Text { "Sorry: {reason}\n" }
+pub fn Session.refuse(self, reason: Str) -> Reply { @reply(view.refusal(reason)) }
 
 // Every reply but the last ends with a prompt, which is the only line that starts with "[".
 fn Session.reply(self, lines: Str, milestone: Milestone? = none) -> Reply {
-  prompt = if @game is some(game) { view.prompt(game) } else { "[no game | type new or help]\n" }
+  prompt = if @game is some(game) { view.prompt(game) } else { view.no_game_prompt }
   Reply { text: "{lines}{prompt}", milestone }
 }
 
@@ -119,8 +117,7 @@ fn Session.start(edit self, chosen_seed: Seed?) -> Reply {
   }
 
   game = if chosen_seed is some(seed) { Game.new(seed) } else { Game.with_secret_seed() }
-  heading = if chosen_seed is some(seed) { "seed {seed}" } else { "a secret seed" }
-  text = "New game, with {heading}. Each row is a mirror.\n{view.racks(game)}"
+  text = view.opening(game, chosen_seed)
   @game = take game
   @was_seed_chosen = chosen_seed is not none
   @plans = no_plans
@@ -146,28 +143,14 @@ fn Session.play(edit self, move: Move) -> Reply {
 }
 
 fn order(edit game: Game, batch: Batch, quantity: Quantity) -> Text {
-  arrival = game.order(batch, quantity) catch e {
-    return refusal(match e {
-      :too_late =>
-        "Batch {batch.letter} takes {batch.lead_days} days, and the game ends before then."
-      :no_room => "You can have at most {max_stock} spares of a batch, counting those on order."
-    })
-  }
-
+  arrival = game.order(batch, quantity) catch e { return view.refused_order(batch, e) }
   view.ordered(batch, quantity, arrival)
 }
 
 fn swap_bay(edit game: Game, bay: Bay) -> Text {
   removed = game.bays[bay]
   had_failed = game.is_down(bay)
-  game.swap(bay) catch e {
-    return refusal(match e {
-      :last_copy => "Bay {bay_label(bay)} has the only working drive of its mirror. "
-        + "Swap bay {bay_label(partner_of(bay))} first."
-      :no_spare => "There's no spare of batch {batch_of(bay).letter} for bay {bay_label(bay)}."
-    })
-  }
-
+  game.swap(bay) catch e { return view.refused_swap(bay, e) }
   view.swapped(game, bay, removed, had_failed)
 }
 
@@ -258,25 +241,14 @@ fn wait(edit game: Game, plans: Plans, days: Days) -> Text {
     news = view.news(game)
     morning = news.map(item => item.line).join("")
     is_needed = closing.has_fitted_a_warning or news.any(item => needs_player(item, plans))
-    if game.day >= until or is_needed { return passed + stopping_day(game, morning) }
+    if game.day >= until or is_needed { return passed + view.stopping_day(game, morning) }
 
     // No warning is new today, and the player has seen all of yesterday's.
     prove every bay: Bay { not view.happened_today(game, :warning, batch_of(bay)) }
     prove not has_unseen_warning(game, old game)
     closing = close_day(edit game, plans)
-    lines = morning + closing.lines
-    if not lines.is_empty() { passed.add("Day {game.day}.\n{lines}") }
+    passed.add(view.passed_day(game, morning + closing.lines))
   }
-}
-
-fn stopping_day(game: Game, news: Str) -> Text {
-  reminder = if game.day == last_day {
-    " This is the last day: wait once more to finish."
-  } else {
-    ""
-  }
-
-  "Day {game.day}.{reminder}\n{news}{view.status(game)}"
 }
 
 fn Session.finish(edit self) -> Reply {

@@ -1,9 +1,11 @@
-// What a player is shown while the game is on. Each function returns whole lines.
+// What a player is shown, apart from the help and the report. Each function returns whole lines.
 import unicode
-import ./game { Game, Retired }
+import ./game { Game, OrderRefusal, Retired, SwapRefusal }
 import ./plan { Action, Plan, Plans }
-import ./rules { Batch, Bay, Day, all_bays, batch_of, bay_label, bays_of, last_day, partner_of }
-import ./world { Drive }
+import ./rules {
+  Batch, Bay, Day, all_bays, batch_of, bay_label, bays_of, last_day, max_stock, partner_of,
+}
+import ./world { Drive, Seed }
 
 // B17-2 is the second drive of batch B that arrived on day 17. The first drives all show day 0.
 fn serial(drive: Drive) -> Text {
@@ -22,6 +24,15 @@ fn spare(game: Game, drive: Drive) -> Text {
 pub fn prompt(game: Game) -> Text {
   spares = Batch.all.map(batch => "{batch.letter}:{game.spares(batch)}").join(" ")
   "[day {game.day} of {last_day} | spares {spares}]\n"
+}
+
+pub const no_game_prompt = "[no game | type new or help]\n"
+
+pub fn refusal(reason: Str) -> Text { "Sorry: {reason}\n" }
+
+pub fn opening(game: Game, chosen_seed: Seed?) -> Text {
+  heading = if chosen_seed is some(seed) { "seed {seed}" } else { "a secret seed" }
+  "New game, with {heading}. Each row is a mirror.\n{racks(game)}"
 }
 
 pub type Event = delivery | dead_spare | failure | warning | data_loss
@@ -111,6 +122,21 @@ pub fn news(game: Game) -> List<News> {
   items
 }
 
+// A day that a wait goes past, which is left out if there's nothing to tell.
+pub fn passed_day(game: Game, lines: Str) -> Text {
+  if lines.is_empty() { "" } else { "Day {game.day}.\n{lines}" }
+}
+
+pub fn stopping_day(game: Game, lines: Str) -> Text {
+  reminder = if game.day == last_day {
+    " This is the last day: wait once more to finish."
+  } else {
+    ""
+  }
+
+  "Day {game.day}.{reminder}\n{lines}{status(game)}"
+}
+
 // What needs the player's attention now.
 pub fn status(game: Game) -> Text {
   down = all_bays.filter(bay => game.is_down(bay)).map(bay => describe(game, bay))
@@ -174,8 +200,23 @@ pub fn swapped(game: Game, bay: Bay, removed: Drive, had_failed: Bool) -> Text {
   "Bay {bay_label(bay)}: pulled {state} {serial(removed)}, fitted {spare(game, game.bays[bay])}.\n"
 }
 
+pub fn refused_swap(bay: Bay, reason: SwapRefusal) -> Text {
+  refusal(match reason {
+    :last_copy => "Bay {bay_label(bay)} has the only working drive of its mirror. "
+      + "Swap bay {bay_label(partner_of(bay))} first."
+    :no_spare => "There's no spare of batch {batch_of(bay).letter} for bay {bay_label(bay)}."
+  })
+}
+
 pub fn ordered(batch: Batch, quantity: Int, arrival: Day) -> Text {
   "Ordered {quantity} of batch {batch.letter}, to arrive on day {arrival}.\n"
+}
+
+pub fn refused_order(batch: Batch, reason: OrderRefusal) -> Text {
+  refusal(match reason {
+    :too_late => "Batch {batch.letter} takes {batch.lead_days} days, and the game ends before then."
+    :no_room => "You can have at most {max_stock} spares of a batch, counting those on order."
+  })
 }
 
 // Call it straight after the plans act, while each drive that they fitted is still in its bay.
