@@ -1,4 +1,5 @@
 import random
+import ./command { Days }
 import ./game { Ending }
 import ./narrator { Narrator, label, letter }
 import ./plan { SwapAge }
