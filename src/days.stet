@@ -5,32 +5,27 @@ import ./plan { Plans, carry_out }
 import ./rules { Batch, Bay, batch_of, last_day }
 import ./view { Event, News }
 
-pub data Closing {
-  lines: Text,                 // One for each thing that the plans did.
-  has_fitted_a_warning: Bool,  // The news won't tell of it, since it began on the shelf.
+spec fn has_fitted_a_warning(evening: [News]) -> Bool {
+  evening.any(item => item.event == :warned_spare_fitted)
 }
 
-// The plans act after whatever the player typed today.
-pub fn close_day(edit game: Game, plans: Plans) -> Closing {
-  claim result.has_fitted_a_warning
+// The plans act after whatever the player typed today. Returns a line for each thing that they did.
+pub fn close_day(edit game: Game, plans: Plans) -> List<News> {
+  claim every item in result { item.event is :warned_spare_fitted | :routine_action }
+  claim has_fitted_a_warning(result)
     == any Game.swap(_, bay) returned _ { game.health(game.bays[bay]) is :warning(_) }
-  claim result.has_fitted_a_warning or every bay: Bay {
+  claim has_fitted_a_warning(result) or every bay: Bay {
     game.bays[bay] == (old game).bays[bay] or game.health(game.bays[bay]) is not :warning(_)
   }
 
   actions = carry_out(plans, edit game)
-  Closing {
-    lines: actions.map(action => view.plan_action(game, action)).join(""),
-    has_fitted_a_warning: actions.any(action => {
-      action is :swap(bay, _, _) and game.health(game.bays[bay]) is :warning(_)
-    }),
-  }
+  actions.map(action => view.plan_action(game, action))
 }
 
 // There's a warning, a data loss or any news of a batch without a plan.
 spec fn is_eventful(game: Game, plans: Plans) -> Bool {
   any event: Event, batch: Batch {
-    view.happened_today(game, event, batch)
+    view.happened_this_morning(game, event, batch)
       and (event == :warning or event == :data_loss or plans[Int(batch)] is none)
   }
 }
@@ -43,16 +38,18 @@ spec fn has_unseen_warning(game: Game, last_turn: Game) -> Bool {
   }
 }
 
-// A plan sees to its own batch's stock and failures. Any other news is for the player.
+// These are all the reasons for a wait to stop early. A plan sees to its own batch's stock and
+// failures, but it ignores warnings.
 fn needs_player(item: News, plans: Plans) -> Bool {
   match item.event {
+    :warning | :warned_spare_fitted | :data_loss => true
     :delivery | :dead_spare | :failure => plans[Int(item.batch)] is none
-    :warning | :data_loss => true
+    :routine_action => false
   }
 }
 
-// Stops early at news that needs the player, on the day after a plan fits a drive with a warning,
-// and at the last day. The player then gets to act before the plans do.
+// Stops early on a morning whose news, or last evening's, needs the player, and at the last day.
+// The player then gets to act before the plans do.
 pub fn wait(edit game: Game, plans: Plans, days: Days) -> Text {
   require game.day < last_day
 
@@ -60,8 +57,8 @@ pub fn wait(edit game: Game, plans: Plans, days: Days) -> Text {
   claim before Game.next_day(_) { close_day.calls.size == Game.next_day.calls.size + 1 }
 
   // A warning is never in a bay for more than one night before the player gets a turn.
-  claim every close_day(evening, _) returned _ {
-    if has_unseen_warning(evening, old game) { game.day == evening.day + 1 }
+  claim every close_day(closed, _) returned _ {
+    if has_unseen_warning(closed, old game) { game.day == closed.day + 1 }
   }
 
   // It never passes a day that needs the player, and stops early at no other.
@@ -69,29 +66,33 @@ pub fn wait(edit game: Game, plans: Plans, days: Days) -> Text {
   claim (old game).day < game.day <= (old game).day + days
   claim game.day == min((old game).day + days, last_day)
     or is_eventful(game, plans)
-    or (last close_day returned latest and latest.has_fitted_a_warning)
+    or (last close_day returned latest and has_fitted_a_warning(latest))
 
   until = min(game.day + days, last_day)
-  var closing = close_day(edit game, plans), passed = copy closing.lines
+  var evening = close_day(edit game, plans), passed = view.lines_of(evening)
   loop {
-    invariant closing.has_fitted_a_warning or not has_unseen_warning(game, old game)
-    invariant last close_day returned latest and latest == closing
-    invariant every close_day(evening, _) returned _ {
-      if has_unseen_warning(evening, old game) {
-        closing.has_fitted_a_warning and evening.day == game.day
+    invariant every item in evening { item.event is :warned_spare_fitted | :routine_action }
+    invariant has_fitted_a_warning(evening) or not has_unseen_warning(game, old game)
+    invariant last close_day returned latest and latest == evening
+    invariant every close_day(closed, _) returned _ {
+      if has_unseen_warning(closed, old game) {
+        has_fitted_a_warning(evening) and closed.day == game.day
       }
     }
 
     game.next_day()
-    news = view.news(game)
-    morning = news.map(item => item.line).join("")
-    is_needed = closing.has_fitted_a_warning or news.any(item => needs_player(item, plans))
+    morning = view.news(game)
+    is_needed = evening.any(item => needs_player(item, plans))
+      or morning.any(item => needs_player(item, plans))
     if game.day >= until or is_needed { return passed + view.stopping_day(game, morning) }
 
     // No warning is new today, and the player has seen all of yesterday's.
-    prove every bay: Bay { not view.happened_today(game, :warning, batch_of(bay)) }
+    prove every bay: Bay {
+      not view.happened_this_morning(game, :warning, batch_of(bay))
+    }
+
     prove not has_unseen_warning(game, old game)
-    closing = close_day(edit game, plans)
-    passed.add(view.passed_day(game, morning + closing.lines))
+    evening = close_day(edit game, plans)
+    passed.add(view.passed_day(game, morning, evening))
   }
 }

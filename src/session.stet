@@ -165,7 +165,7 @@ fn Session.finish(edit self) -> Reply {
   proved require @game is not none
 
   var game = @game.take() else panic("only a game can be finished")
-  actions = close_day(edit game, @plans).lines
+  actions = view.lines_of(close_day(edit game, @plans))
   final_report = report.render(game.finish(), @was_seed_chosen, @last_plans)
   @reply(actions + final_report.text, milestone: :finished(final_report.outcome))
 }

@@ -35,13 +35,23 @@ pub fn opening(game: Game, chosen_seed: Seed?) -> Text {
   "New game, with {heading}. Each row is a mirror.\n{racks(game)}"
 }
 
-pub type Event = delivery | dead_spare | failure | warning | data_loss
+pub type Event =
+  | delivery
+  | dead_spare
+  | failure
+  | warning
+  | data_loss
+  | warned_spare_fitted  // By a plan. The warning began on the shelf, so no morning tells of it.
+  | routine_action       // Anything else that a plan did.
 
-// One line of a morning's news, and what it's about.
+// One line about a morning or the plans' actions, and what it tells of.
 pub data News { event: Event, batch: Batch, line: Text }
 
-pub spec fn happened_today(game: Game, event: Event, batch: Batch) -> Bool {
+pub fn lines_of(items: [News]) -> Text { items.map(item => item.line).join("") }
+
+pub spec fn happened_this_morning(game: Game, event: Event, batch: Batch) -> Bool {
   match event {
+    :warned_spare_fitted | :routine_action => false
     :delivery => game.stock.any(drive => drive.batch == batch and drive.arrives_on == game.day)
     :dead_spare => game.dead_spares.any(dead => dead.drive.batch == batch and dead.day == game.day)
     :failure | :warning | :data_loss => any bay: Bay {
@@ -52,7 +62,7 @@ pub spec fn happened_today(game: Game, event: Event, batch: Batch) -> Bool {
 
 spec fn happened_in_bay(game: Game, event: Event, bay: Bay) -> Bool {
   match event {
-    :delivery | :dead_spare => false
+    :delivery | :dead_spare | :warned_spare_fitted | :routine_action => false
     :failure => game.health(game.bays[bay]) == :failed(game.day)
     :warning => game.health(game.bays[bay]) == :warning(game.day)
     :data_loss => game.lost_data_today(bay)
@@ -66,15 +76,15 @@ spec fn mentions(items: [News], event: Event, batch: Batch) -> Bool {
 // What happened this morning, which is empty on a quiet day. Call it before the player or a plan
 // acts.
 pub fn news(game: Game) -> List<News> {
-  claim every item in result { happened_today(game, item.event, item.batch) }
+  claim every item in result { happened_this_morning(game, item.event, item.batch) }
   claim every event: Event, batch: Batch {
-    if happened_today(game, event, batch) { mentions(result, event, batch) }
+    if happened_this_morning(game, event, batch) { mentions(result, event, batch) }
   }
 
   var items = List<News>()
   for at, batch in Batch.all {
     invariant every done in Batch.all[..at] {
-      if happened_today(game, :delivery, done) { mentions(items, :delivery, done) }
+      if happened_this_morning(game, :delivery, done) { mentions(items, :delivery, done) }
     }
 
     count = game.stock.count(drive => drive.batch == batch and drive.arrives_on == game.day)
@@ -123,18 +133,19 @@ pub fn news(game: Game) -> List<News> {
 }
 
 // A day that a wait goes past, which is left out if there's nothing to tell.
-pub fn passed_day(game: Game, lines: Str) -> Text {
+pub fn passed_day(game: Game, morning: [News], evening: [News]) -> Text {
+  lines = lines_of(morning) + lines_of(evening)
   if lines.is_empty() { "" } else { "Day {game.day}.\n{lines}" }
 }
 
-pub fn stopping_day(game: Game, lines: Str) -> Text {
+pub fn stopping_day(game: Game, morning: [News]) -> Text {
   reminder = if game.day == last_day {
     " This is the last day: wait once more to finish."
   } else {
     ""
   }
 
-  "Day {game.day}.{reminder}\n{lines}{status(game)}"
+  "Day {game.day}.{reminder}\n{lines_of(morning)}{status(game)}"
 }
 
 // What needs the player's attention now.
@@ -220,10 +231,21 @@ pub fn refused_order(batch: Batch, reason: OrderRefusal) -> Text {
 }
 
 // Call it straight after the plans act, while each drive that they fitted is still in its bay.
-pub fn plan_action(game: Game, action: Action) -> Text {
-  "Plan: " + match action {
-    :swap(bay, removed, had_failed) => swapped(game, bay, removed, had_failed)
-    :order(batch, quantity, arrival) => ordered(batch, quantity, arrival)
+pub fn plan_action(game: Game, action: Action) -> News {
+  match action {
+    :swap(bay, removed, had_failed) => {
+      has_warning = game.health(game.bays[bay]) is :warning(_)
+      News {
+        event: if has_warning { :warned_spare_fitted } else { :routine_action },
+        batch: batch_of(bay),
+        line: "Plan: {swapped(game, bay, removed, had_failed)}",
+      }
+    }
+    :order(batch, quantity, arrival) => News {
+      event: :routine_action,
+      batch,
+      line: "Plan: {ordered(batch, quantity, arrival)}",
+    }
   }
 }
 
