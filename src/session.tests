@@ -16,7 +16,7 @@ fn playing(seed: Seed) -> Session {
   session
 }
 
-fn Session.day(self) -> Int { @game?.day else panic("there's no game") }
+fn Session.day(self) -> Int { @current?.game.day else panic("there's no game") }
 
 // Returns all the replies on the way.
 fn Session.wait_until(edit self, day: Int) -> Text {
@@ -55,7 +55,7 @@ test "seed 42 always starts the same way, and a wait stops at the first news" {
 test "every failure and every loss is announced once" {
   var session = playing(each(0..5))
   replies = session.wait_until(last_day)
-  tally = (session.game.take() else panic("there's no game")).finish().tally
+  tally = (session.current.take() else panic("there's no game")).game.finish().tally
   expect replies.count("FAILED: ") == tally.failures
   expect replies.count("DATA LOST: ") == tally.data_losses and tally.data_losses > 0
 }
@@ -506,7 +506,7 @@ test "a warned spare that's fitted on the day that a wait leaves stops it, even 
 fn waits_under(plans: [Text], seed: Seed) -> List<Text> {
   var session = playing(seed), replies = List<Text>()
   for line in plans { expect session.say(line).starts_with("Plan for ") }
-  while session.game is not none { replies.push(session.say("wait 120")) }
+  while session.current is not none { replies.push(session.say("wait 120")) }
   replies
 }
 
