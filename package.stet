@@ -16,8 +16,10 @@ limits src/main.stet
   // No other module can repeat a world's draws from its seed.
   only src/world may use random
 
-  // The log is written by code that can't look into a session.
-  only src/main, src/server may use Log, Console
+  // The log is written by code that can't look into a session, and no session can call it.
+  only src/main, src/log may use Log, Console
+  only src/server, src/session may use src/session.stet
+  only src/server, src/log may use src/log.stet
 
   // These could cut a player off or stall one, and the claims in src/server.stet don't watch them.
   nobody may use conns.Conns.abort, conns.Conns.shutdown, conns.Conns.set_max_unsent

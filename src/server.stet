@@ -5,8 +5,7 @@ import conns { Conns }
 import net
 import streams { LineReader }
 import tasks
-import ./milestone { Milestone }
-import ./report { Outcome, Score }
+import ./log
 import ./session { Reply, Session }
 
 const max_line_bytes = 1024
@@ -106,8 +105,8 @@ fn Server.handle(edit self, take event: conns.Event<PlayerId>) {
 
   // No event starts a game, and one that ends a game logs its second line, once.
   spec was_owed = is_owed_a_line(old @players, owner)
-  claim log_game.calls.size == Int(was_owed != is_owed_a_line(@players, owner))
-  claim before log_game(whose, line) { whose == owner and was_owed and line is :abandoned(_, _) }
+  claim log.game.calls.size == Int(was_owed != is_owed_a_line(@players, owner))
+  claim before log.game(whose, line) { whose == owner and was_owed and line is :abandoned(_, _) }
 
   match take event {
     :accepted(connection, _) => @welcome(take connection)
@@ -127,19 +126,19 @@ fn Server.handle(edit self, take event: conns.Event<PlayerId>) {
     :writable(id) => @ready.add(id)
     :closed(id, reason) => {
       @remove_player(id)
-      Log.line("player {id} left ({reason.name})")
+      log.left(id, reason)
     }
   }
 }
 
 fn Server.welcome(edit self, take connection: net.Conn) {
   claim @last_id == old @last_id + 1 and affects_only(@last_id, old @players, @players)
-  claim log_game never called and not is_owed_a_line(@players, @last_id)
+  claim log.game never called and not is_owed_a_line(@players, @last_id)
 
   @last_id += 1
   id = @last_id
   if not @connections.add(id, take connection) { return }
-  Log.line("player {id} joined")
+  log.joined(id)
   @players[id] = Player { session: Session.new() }
   @send(id, session.greeting())
 }
@@ -160,20 +159,20 @@ fn Server.take_turn(edit self, id: PlayerId) {
 
   // A player's first and second lines take turns in the log, and none is left out.
   spec was_owed = is_owed_a_line(old @players, id)
-  claim before log_game(whose, line) {
-    whose == id and (line is :started(_)) == (not was_owed and log_game never called)
+  claim before log.game(whose, line) {
+    whose == id and (line is :started(_)) == (not was_owed and log.game never called)
   }
 
   // A game gets both in one turn if its player turns out to have gone as it starts.
   claim if not @players.has(id)
       and any Session.answer(_, _) returned reply { reply.milestone is some(:started(_)) } {
-    log_game.calls.size == 2
+    log.game.calls.size == 2
   } else {
-    log_game.calls.size == Int(was_owed != is_owed_a_line(@players, id))
+    log.game.calls.size == Int(was_owed != is_owed_a_line(@players, id))
   }
 
   // A game is logged as finished only once the connection has taken a reply.
-  claim before log_game(_, line) {
+  claim before log.game(_, line) {
     line is not :finished(_) or last Conns<PlayerId>.send returned :queued
   }
 
@@ -198,28 +197,8 @@ fn Player.next_reply(edit self, id: PlayerId) -> Reply? {
   reply = @session.answer(@lines.line().utf8_lossy())
 
   // A game starts at once, but isn't logged as finished until `send` has passed its report on.
-  if reply.milestone is some(:started(seed)) { log_game(id, :started(seed)) }
+  if reply.milestone is some(:started(seed)) { log.game(id, :started(seed)) }
   reply
-}
-
-fn log_game(id: PlayerId, milestone: Milestone) {
-  match milestone {
-    :started(some(seed)) => Log.line("player {id} started a game with seed {seed}")
-    :started(none) => Log.line("player {id} started a game with a secret seed")
-    :finished(Outcome { seed, day, total, score }) =>
-      Log.line("player {id} finished seed {seed} on day {day}: total {total}, {verdict(score)}")
-    :abandoned(seed, day) => Log.line("player {id} abandoned seed {seed} on day {day}")
-  }
-}
-
-// These are the report's words. The log would put quotes around its text.
-fn verdict(score: Score?) -> LogLine {
-  match score {
-    some(:over_par(points)) => "{points} over par"
-    some(:under_par(points)) => "{points} under par"
-    some(:level_with_par) => "level with par"
-    none => "no score"
-  }
 }
 
 fn Server.send(edit self, id: PlayerId, take reply: Reply) {
@@ -229,7 +208,7 @@ fn Server.send(edit self, id: PlayerId, take reply: Reply) {
 
   sent = @connections.send(id, reply.text)
   if sent is :queued {
-    if reply.milestone is some(:finished(outcome)) { log_game(id, :finished(outcome)) }
+    if reply.milestone is some(:finished(outcome)) { log.game(id, :finished(outcome)) }
     if reply.is_last { @hang_up(id) } else { @ready.add(id) }
     return
   }
@@ -249,14 +228,14 @@ fn Server.hang_up(edit self, id: PlayerId) {
 // Every way of leaving comes through here, so no game goes without its second line in the log.
 fn Server.remove_player(edit self, id: PlayerId) {
   claim not @players.has(id) and affects_only(id, old @players, @players)
-  claim log_game.calls.size == Int(is_owed_a_line(old @players, id))
-  claim before log_game(whose, line) { whose == id and line is :abandoned(_, _) }
+  claim log.game.calls.size == Int(is_owed_a_line(old @players, id))
+  claim before log.game(whose, line) { whose == id and line is :abandoned(_, _) }
 
   player = @players.swap_remove(id) else return
   if player.held_reply?.milestone is some(:finished(unsent)) {
-    log_game(id, :abandoned(unsent.seed, unsent.day))
+    log.game(id, :abandoned(unsent.seed, unsent.day))
   } else if player.session.abandon() is some(milestone) {
-    log_game(id, milestone)
+    log.game(id, milestone)
   }
 }
 
