@@ -17,7 +17,8 @@ limits src/main.stet
   only src/world may use random
 
   // The log is written by code that can't look into a session, and no session can call it.
-  only src/main, src/log may use Log, Console
+  only src/main, src/log may use Console, Log except LogLine
+  only src/main, src/log, src/score may use LogLine
   only src/server, src/session may use src/session.stet
   only src/server, src/log may use src/log.stet
 

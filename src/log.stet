@@ -2,7 +2,7 @@
 // can tell no more of a game than a Milestone does.
 import conns
 import ./milestone { Milestone }
-import ./report { Outcome, Score }
+import ./report { Outcome }
 
 pub fn joined(id: Int) { Log.line("player {id} joined") }
 
@@ -12,18 +12,10 @@ pub fn game(id: Int, milestone: Milestone) {
   match milestone {
     :started(some(seed)) => Log.line("player {id} started a game with seed {seed}")
     :started(none) => Log.line("player {id} started a game with a secret seed")
-    :finished(Outcome { seed, day, total, score }) =>
-      Log.line("player {id} finished seed {seed} on day {day}: total {total}, {verdict(score)}")
+    :finished(Outcome { seed, day, total, score }) => {
+      verdict: LogLine = if score is some(earned) { "{earned}" } else { "no score" }
+      Log.line("player {id} finished seed {seed} on day {day}: total {total}, {verdict}")
+    }
     :abandoned(seed, day) => Log.line("player {id} abandoned seed {seed} on day {day}")
-  }
-}
-
-// These are the report's words. The log would put quotes around its text.
-fn verdict(score: Score?) -> LogLine {
-  match score {
-    some(:over_par(points)) => "{points} over par"
-    some(:under_par(points)) => "{points} under par"
-    some(:level_with_par) => "level with par"
-    none => "no score"
   }
 }

@@ -4,6 +4,7 @@ import ./game { Ending }
 import ./plan { Plan, Plans }
 import ./policy
 import ./rules { Batch, Charge, Day, last_day }
+import ./score { Score }
 import ./tally { Tally }
 import ./world { Seed, Truth }
 
@@ -11,8 +12,6 @@ const key = """
   Here "keep" is the policy's reserve, "your age" is the last that you planned, and
   "extra" is how much more yours costs per day in the long run than "swap at" does.
   """
-
-pub type Score = over_par(i128) | under_par(i128) | level_with_par
 
 // A report in brief. `total` is the player's.
 pub data Outcome { seed: Seed, day: Day, total: i128, score: Score? }
@@ -34,11 +33,11 @@ pub fn render(ending: Ending, was_seed_chosen: Bool, last_plans: Plans) -> Repor
     seed: ending.truth.seed,
     day: ending.day,
     total: ending.tally.total_cost(),
-    score: if ending.day == last_day { score(ending.tally, par) } else { none },
+    score: if ending.day == last_day { Score.of(ending.tally, par) } else { none },
   }
 
   verdict = if outcome.score is some(earned) {
-    "Score: {earned.words()}. Par is the policy's total, and lower is better."
+    "Score: {earned}. Par is the policy's total, and lower is better."
   } else {
     "No score: only a game that reaches day {last_day} is scored."
   }
@@ -100,17 +99,4 @@ fn costs(player: Tally, par: Tally) -> Text {
 
   rows.push(["total", "", "", "{player.total_cost()}", "", "{par.total_cost()}"])
   unicode.format_table(rows, [:left, :right, :right, :right, :right, :right])
-}
-
-fn score(player: Tally, par: Tally) -> Score {
-  over = player.total_cost() - par.total_cost()
-  if over > 0 { :over_par(over) } else if over < 0 { :under_par(-over) } else { :level_with_par }
-}
-
-fn Score.words(self) -> Text {
-  match self {
-    :over_par(points) => "{points} over par"
-    :under_par(points) => "{points} under par"
-    :level_with_par => "level with par"
-  }
 }

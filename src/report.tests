@@ -64,7 +64,7 @@ test "a whole game's report has its score below the totals" {
 test "a score can be under par, or level with it when nothing was spent" {
   expect render(ending(last_day, idle), was_seed_chosen: true, last_plans: no_plans).text
     .contains("Score: 5742 under par.")
-  expect score(idle, idle).words() == "level with par"
+  expect "{Score.of(idle, idle)}" == "level with par"
 }
 
 test "the policy's costs are for the same days as the player's, and matching them is par" {

@@ -7,6 +7,7 @@ import ./milestone { Milestone }
 import ./plan { Plan, Plans, no_plans, carry_out }
 import ./report
 import ./rules { Batch, Bay, Day, last_day }
+import ./score { Score }
 import ./view
 import ./world { Seed, World }
 
@@ -46,7 +47,7 @@ pub fn Session.answer(edit self, line: Str) -> Reply {
   claim if not was_playing { Game.next_day never called }
 
   // A score is worked out exactly when the reply ends a game that had reached the last day.
-  claim (report.score called) == (not @is_playing() and (old self).today() == last_day)
+  claim (Score.of called) == (not @is_playing() and (old self).today() == last_day)
 
   // The report is told that the seed was chosen exactly when this game didn't draw a secret one.
   spec was_seed_chosen = (old @current)?.was_seed_chosen
