@@ -177,7 +177,11 @@ fn Server.take_turn(edit self, id: PlayerId) {
   }
 
   edit player = @players.get(id) else return
-  if player.next_reply(id) is some(reply) {
+  if player.held_reply.take() is some(reply) {
+    @send(id, reply)
+  } else if player.answer_next_line() is some(reply) {
+    // A game starts at once, but isn't logged as finished until `send` has passed its report on.
+    if reply.milestone is some(:started(seed)) { log.game(id, :started(seed)) }
     @send(id, reply)
   } else if player.has_finished_sending {
     @hang_up(id)
@@ -187,18 +191,12 @@ fn Server.take_turn(edit self, id: PlayerId) {
 }
 
 // Returns none if every whole line has been answered.
-fn Player.next_reply(edit self, id: PlayerId) -> Reply? {
-  if @held_reply.take() is some(reply) { return reply }
+fn Player.answer_next_line(edit self) -> Reply? {
   has_line = @lines.next_from_buffer(edit @received, @has_finished_sending) catch _ {
     return @session.refuse("That line is too long.")
   }
 
-  if not has_line { return none }
-  reply = @session.answer(@lines.line().utf8_lossy())
-
-  // A game starts at once, but isn't logged as finished until `send` has passed its report on.
-  if reply.milestone is some(:started(seed)) { log.game(id, :started(seed)) }
-  reply
+  if has_line { @session.answer(@lines.line().utf8_lossy()) } else { none }
 }
 
 fn Server.send(edit self, id: PlayerId, take reply: Reply) {
@@ -213,6 +211,8 @@ fn Server.send(edit self, id: PlayerId, take reply: Reply) {
     return
   }
 
+  // It's held even for a player who has gone. If it's a report, the session no longer has the game,
+  // so `remove_player` needs the reply to log that game as abandoned.
   if edit @players.get(id) is some(player) { player.held_reply = reply }
 
   // The player has gone, and no event would say so while the connection is paused.
