@@ -55,6 +55,7 @@ pub fn wait(edit game: Game, plans: Plans, days: Days) -> Text {
 
   // The plans act on each day that it leaves, before the next one begins.
   claim before Game.next_day(_) { close_day.calls.size == Game.next_day.calls.size + 1 }
+  claim close_day.calls.size == game.day - (old game).day
 
   // A warning is never in a bay for more than one night before the player gets a turn.
   claim every close_day(closed, _) returned _ {

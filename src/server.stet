@@ -134,6 +134,7 @@ fn Server.handle(edit self, take event: conns.Event<PlayerId>) {
 fn Server.welcome(edit self, take connection: net.Conn) {
   claim @last_id == old @last_id + 1 and affects_only(@last_id, old @players, @players)
   claim log.game never called and not is_owed_a_line(@players, @last_id)
+  claim Conns<PlayerId>.pause never called or will_be_heard_from(self, @last_id)
 
   @last_id += 1
   id = @last_id
@@ -192,6 +193,8 @@ fn Server.take_turn(edit self, id: PlayerId) {
 
 // Returns none if every whole line has been answered.
 fn Player.answer_next_line(edit self) -> Reply? {
+  proved require @held_reply is none
+
   has_line = @lines.next_from_buffer(edit @received, @has_finished_sending) catch _ {
     return @session.refuse("That line is too long.")
   }

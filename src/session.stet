@@ -33,6 +33,11 @@ pub spec fn Session.is_playing(self) -> Bool { @current is not none }
 
 spec fn Session.today(self) -> Day? { @current?.game.day }
 
+// The days that a reply left behind, and the final one if it ended the game.
+spec fn days_closed(before: Session, after: Session) -> Int {
+  if before.today() is some(day) { (after.today() else day + 1) - day } else { 0 }
+}
+
 pub fn greeting() -> Reply { Session.new().reply(help.welcome) }
 
 pub fn Session.answer(edit self, line: Str) -> Reply {
@@ -60,8 +65,7 @@ pub fn Session.answer(edit self, line: Str) -> Reply {
 
   // The plans act once for each day that closes, and a new game has none.
   claim never uses carry_out except [close_day, report.render]
-  claim close_day.calls.size
-    == if (old self).today() is some(day) { (@today() else day + 1) - day } else { 0 }
+  claim close_day.calls.size == days_closed(old self, self)
   claim if not was_playing and @current is some(started) {
     started.plans == no_plans and started.last_plans == no_plans
   }
@@ -138,6 +142,9 @@ fn Session.start(edit self, chosen_seed: Seed?) -> Reply {
 }
 
 fn Session.play(edit self, move: Move) -> Reply {
+  // This is a step toward the same claim of `answer`.
+  claim close_day.calls.size == days_closed(old self, self)
+
   edit playthrough = @current else return @refuse("There's no game yet. Type new to start one.")
   edit game = playthrough.game
   lines = match move {
