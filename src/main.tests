@@ -2,9 +2,9 @@
 import tasks
 import unix
 import server/scenarios { checkpoint, send_sigterm, wait, write_bytes }
+import ./player { no_game, plans_of_55_2 }
 import ./session { Session }
 
-const no_game = "[no game | type new or help]\n"
 const unknown = "Sorry: That isn't a command. Type help to list them.\n"
 
 fn with_server(scenario: fn()) {
@@ -275,11 +275,12 @@ test "whole games are logged as over, under or level with par, as reported" with
   with_server(() => {
     var reports = List<Text>()
     log = log_of(() => {
-      for opening in [
-        ["new 42", "plan A 55 2", "plan B 55 2", "plan C 55 2"],
+      openings: List<List<Str>> = [
+        ["new 42"] + plans_of_55_2,
         ["new 34", "plan A 75 1", "plan B 38 1", "plan C 85 2"],
         ["new 42", "plan A never 1", "plan B 58 1", "plan C 81 0"],
-      ] {
+      ]
+      for opening in openings {
         type_lines("ann", opening)
         reports.push(wait_for_report("ann"))
       }
@@ -407,7 +408,7 @@ test "whatever a player pastes before closing, each game ends once and the playe
 test "a game that's quit on day 120 is abandoned, and has no score" with scenarios {
   with_server(() => {
     log = log_of(() => {
-      type_lines("ann", ["new 42", "plan A 55 2", "plan B 55 2", "plan C 55 2"])
+      type_lines("ann", ["new 42"] + plans_of_55_2)
       _ = send("ann", "wait 120\n".repeat(15) + "quit\n")
     })
 

@@ -3,37 +3,20 @@ import ./command { Days }
 import ./game { Ending }
 import ./narrator { Narrator, label, letter }
 import ./plan { SwapAge }
+import ./player {
+  Player, no_game, plan_command, plans_of_55_2, player_counts, playing, policy_counts, row,
+}
 import ./policy
-import ./rules { Charge }
-
-const no_game = "[no game | type new or help]\n"
-
-fn Session.say(edit self, line: Str) -> Text { @answer(line).text }
-
-fn playing(seed: Seed) -> Session {
-  var session = Session.new()
-  _ = session.say("new {seed}")
-  session
-}
-
-fn Session.day(self) -> Int { @current?.game.day else panic("there's no game") }
-
-// Returns all the replies on the way.
-fn Session.wait_until(edit self, day: Int) -> Text {
-  var replies = ""
-  while @day() < day { replies.add(@say("wait {day - @day()}")) }
-  replies
-}
 
 // Players keep seeds to replay them, so a change to any of these numbers would be noticed.
 test "seed 42 always starts the same way, and a wait stops at the first news" {
-  var session = Session.new()
-  expect session.say("new 42").starts_with("""
+  var player = Player.new()
+  expect player.say("new 42").starts_with("""
     New game, with seed 42. Each row is a mirror.
     bay  drive  age  health  |  bay  drive  age  health
     101  A0-1    30  ok      |  102  B0-2    14  ok
     """)
-  expect session.say("wait 30") == """
+  expect player.say("wait 30") == """
     Day 12.
     FAILED: bay 306 (A0-22) at age 12.
     Down: 306 (A0-22).
@@ -41,60 +24,60 @@ test "seed 42 always starts the same way, and a wait stops at the first news" {
     [day 12 of 120 | spares A:1 B:1 C:1]
 
     """
-  expect session.say("wait").starts_with("Day 13.\nDown: 306 (A0-22).\n")
-  expect session.say("wait 30").starts_with("Day 15.\nSpare A1-1 died on the shelf at age 14.\n")
-  expect session.say("wait 30").starts_with("Day 19.\nWARNING: bay 205 (A0-13) at age 21.\n")
-  expect session.say("status").contains("Warnings: 205 (A0-13) since day 19.\n")
+  expect player.say("wait").starts_with("Day 13.\nDown: 306 (A0-22).\n")
+  expect player.say("wait 30").starts_with("Day 15.\nSpare A1-1 died on the shelf at age 14.\n")
+  expect player.say("wait 30").starts_with("Day 19.\nWARNING: bay 205 (A0-13) at age 21.\n")
+  expect player.say("status").contains("Warnings: 205 (A0-13) since day 19.\n")
 
-  racks = session.say("racks")
+  racks = player.say("racks")
   expect racks.contains("205  A0-13   21  WARNING day 19")
   expect racks.contains("306  A0-22   12  FAILED day 12\n")
   expect racks.contains("Spares: B1-1 at age 18, C1-1 at age 18.\n")
 }
 
 test "every failure and every loss is announced once" {
-  var session = playing(each(0..5))
-  replies = session.wait_until(last_day)
-  tally = (session.current.take() else panic("there's no game")).game.finish().tally
-  expect replies.count("FAILED: ") == tally.failures
-  expect replies.count("DATA LOST: ") == tally.data_losses and tally.data_losses > 0
+  var player = playing(each(0..5))
+  replies = player.wait_until(last_day)
+  ending = player.say("end")
+  expect replies.count("FAILED: ") == row(ending, "failures")[1]
+  expect replies.count("DATA LOST: ") == row(ending, "data losses")[1] > 0
 }
 
 test "the player gets to act on the last day, and one more wait ends the game" {
-  var session = playing(42)
-  expect session.wait_until(last_day).contains("Day 120. This is the last day")
-  reply = session.say("wait")
+  var player = playing(42)
+  expect player.wait_until(last_day).contains("Day 120. This is the last day")
+  reply = player.say("wait")
   expect reply.starts_with("Game over on day 120") and reply.ends_with(no_game)
 }
 
 test "a move needs a game, and a game isn't lost to a stray new" {
-  var session = Session.new()
-  expect session.say("wait") == "Sorry: There's no game yet. Type new to start one.\n{no_game}"
-  _ = session.say("new 42")
-  _ = session.say("wait 3")
-  expect session.say("new").starts_with("Sorry: You're in a game.") and session.day() == 4
-  _ = session.say("end")
-  expect session.say("new").starts_with("New game, with a secret seed.") and session.day() == 1
+  var player = Player.new()
+  expect player.say("wait") == "Sorry: There's no game yet. Type new to start one.\n{no_game}"
+  _ = player.say("new 42")
+  _ = player.say("wait 3")
+  expect player.say("new").starts_with("Sorry: You're in a game.") and player.day() == 4
+  _ = player.say("end")
+  expect player.say("new").starts_with("New game, with a secret seed.") and player.day() == 1
 }
 
 test "an order shows as on order, and is delivered on the day that it says" {
-  var session = playing(42)
-  expect session.say("order c 2")
+  var player = playing(42)
+  expect player.say("order c 2")
     == "Ordered 2 of batch C, to arrive on day 9.\n[day 1 of 120 | spares A:1 B:1 C:1]\n"
-  eve = session.say("wait 7")
+  eve = player.say("wait 7")
   expect eve.ends_with("On order: 2 C on day 9.\n[day 8 of 120 | spares A:1 B:1 C:1]\n")
-  morning = session.say("wait 7")
+  morning = player.say("wait 7")
   expect morning.starts_with("Day 9.\nDelivered: 2 of batch C.\n") and morning.ends_with("C:3]\n")
 
-  expect session.say("order c 97").starts_with("Sorry: You can have at most 99 spares")
-  _ = session.wait_until(113)
-  expect session.say("order c").starts_with("Sorry: Batch C takes 8 days")
+  expect player.say("order c 97").starts_with("Sorry: You can have at most 99 spares")
+  _ = player.wait_until(113)
+  expect player.say("order c").starts_with("Sorry: Batch C takes 8 days")
 }
 
 test "each bay of a swap gets a spare or a refusal, and history has the ages" {
-  var session = playing(42)
-  _ = session.wait_until(12)
-  expect session.say("swap 306 101 105") == """
+  var player = playing(42)
+  _ = player.wait_until(12)
+  expect player.say("swap 306 101 105") == """
     Bay 306: pulled failed A0-22, fitted A1-1 at age 11.
     Sorry: There's no spare of batch A for bay 101.
     Bay 105: pulled working B0-5, fitted B1-1 at age 11.
@@ -103,8 +86,8 @@ test "each bay of a swap gets a spare or a refusal, and history has the ages" {
     """
 
   // This is the drive that dies on the shelf on day 15 if it isn't fitted.
-  expect session.say("wait 30").starts_with("Day 15.\nFAILED: bay 306 (A1-1) at age 14.\n")
-  expect session.say("history").starts_with("""
+  expect player.say("wait 30").starts_with("Day 15.\nFAILED: bay 306 (A1-1) at age 14.\n")
+  expect player.say("history").starts_with("""
     Batch A, by age in days
       failed: 12 14
       swapped early: none
@@ -117,53 +100,39 @@ test "each bay of a swap gets a spare or a refusal, and history has the ages" {
 }
 
 // On day 2 of seed 7, bay 308 is down, and its partner 307 works.
-fn with_bay_308_down() -> Session {
-  var session = playing(7)
-  _ = session.say("wait")
-  session
+fn with_bay_308_down() -> Player {
+  var player = playing(7)
+  _ = player.say("wait")
+  player
 }
 
 const keep_307 = "Sorry: Bay 307 has the only working drive of its mirror. Swap bay 308 first.\n"
 
-// The numbers in one row of a report's costs, after its title.
-fn row(ending: Str, title: Str) -> List<Int> {
-  line = ending.lines().first_where(line => line.starts_with(title)) else panic("no such row")
-  line.words().filter_map(word => word.to_int())
-}
-
-fn player_counts(ending: Str) -> List<Int> {
-  Charge.all.map(charge => row(ending, charge.title)[1])
-}
-
-fn policy_counts(ending: Str) -> List<Int> {
-  Charge.all.map(charge => row(ending, charge.title)[3])
-}
-
 test "a mirror's only working drive can't be pulled, and trying costs nothing" {
-  var session = with_bay_308_down()
-  expect session.say("swap 307") == keep_307 + "[day 2 of 120 | spares A:1 B:1 C:1]\n"
+  var player = with_bay_308_down()
+  expect player.say("swap 307") == keep_307 + "[day 2 of 120 | spares A:1 B:1 C:1]\n"
 
   var untouched = with_bay_308_down()
-  for line in ["racks", "history"] { expect session.say(line) == untouched.say(line) }
-  ending = session.say("end")
+  for line in ["racks", "history"] { expect player.say(line) == untouched.say(line) }
+  ending = player.say("end")
   expect ending == untouched.say("end")
   expect player_counts(ending) == [0, 0, 0, 1, 1, 0]
 }
 
 test "it can be pulled once the same command has replaced its partner" {
-  var session = with_bay_308_down()
-  expect session.say("swap 308 307") == """
+  var player = with_bay_308_down()
+  expect player.say("swap 308 307") == """
     Bay 308: pulled failed C0-24, fitted C1-1 at age 1.
     Bay 307: pulled working B0-23, fitted B1-1 at age 1.
     [day 2 of 120 | spares A:1 B:0 C:0]
 
     """
-  expect player_counts(session.say("end")) == [0, 1, 24, 1, 0, 0]
+  expect player_counts(player.say("end")) == [0, 1, 24, 1, 0, 0]
 }
 
 test "it's refused if its partner is named after it" {
-  var session = with_bay_308_down()
-  expect session.say("swap 307 308") == keep_307 + """
+  var player = with_bay_308_down()
+  expect player.say("swap 307 308") == keep_307 + """
     Bay 308: pulled failed C0-24, fitted C1-1 at age 1.
     [day 2 of 120 | spares A:1 B:1 C:0]
 
@@ -171,25 +140,25 @@ test "it's refused if its partner is named after it" {
 }
 
 test "if it has no spare either, the only refusal is about the mirror" {
-  var session = playing(7)
-  _ = session.say("swap 102")
-  _ = session.say("wait")
-  expect session.say("swap 307") == keep_307 + "[day 2 of 120 | spares A:1 B:0 C:1]\n"
+  var player = playing(7)
+  _ = player.say("swap 102")
+  _ = player.say("wait")
+  expect player.say("swap 307") == keep_307 + "[day 2 of 120 | spares A:1 B:0 C:1]\n"
 }
 
 test "a failed drive can be swapped while its partner is down" {
-  var session = playing(7)
-  for _ in 0..25 { _ = session.say("wait") }
-  expect session.day() == 26 and session.say("status").contains("307 (B0-23), 308 (C0-24)")
-  expect session.say("swap 307")
+  var player = playing(7)
+  for _ in 0..25 { _ = player.say("wait") }
+  expect player.day() == 26 and player.say("status").contains("307 (B0-23), 308 (C0-24)")
+  expect player.say("swap 307")
     .starts_with("Bay 307: pulled failed B0-23, fitted B1-1 at age 25.\n")
 }
 
 // The report on a game in which the player only waits.
 fn idle_game(seed: Seed, final_day: Int, closing: Str) -> Text {
-  var session = playing(seed)
-  for _ in 1..final_day { _ = session.say("wait") }
-  session.say(closing)
+  var player = playing(seed)
+  for _ in 1..final_day { _ = player.say("wait") }
+  player.say(closing)
 }
 
 test "the policy can't escape a data loss by pulling a mirror's only working drive" {
@@ -228,7 +197,7 @@ test "a report has a score exactly when its game reached day 120" {
 }
 
 test "a secret seed is revealed at the end, and replays the same game" {
-  var first = Session.new()
+  var first = Player.new()
   Random.below.answer_next(8_123_456_789_012)
   opening = first.say("new")
   days = first.wait_until(last_day)
@@ -242,7 +211,7 @@ test "a secret seed is revealed at the end, and replays the same game" {
 }
 
 test "each report on one connection says whether its own seed was chosen or secret" {
-  var session = Session.new()
+  var player = Player.new()
   for is_chosen in [each(true, false), each(true, false), each(true, false)] {
     (opening, stray, origin) = if is_chosen {
       ("new 42", "new", ", which you chose.\n")
@@ -250,22 +219,22 @@ test "each report on one connection says whether its own seed was chosen or secr
       ("new", "new 42", ", which was secret.\n")
     }
 
-    _ = session.say(opening)
-    expect session.say(stray).starts_with("Sorry: You're in a game.")
-    expect session.say("end").contains(origin)
+    _ = player.say(opening)
+    expect player.say(stray).starts_with("Sorry: You're in a game.")
+    expect player.say("end").contains(origin)
   }
 }
 
 test "a secret game after a chosen one is reported as secret" {
-  var session = playing(42)
-  expect session.say("end").contains("which you chose")
-  _ = session.say("new")
-  expect session.say("end").contains("which was secret")
+  var player = playing(42)
+  expect player.say("end").contains("which you chose")
+  _ = player.say("new")
+  expect player.say("end").contains("which was secret")
 }
 
 test "help gives the rules, lead times and prices, and its examples work" {
-  var session = playing(42)
-  text = session.say("help")
+  var player = playing(42)
+  text = player.say("help")
   expect text.contains("A 3, B 5, C 8.") and text.contains("  data losses        500\n")
   expect text.contains("You can't swap a working drive while its partner is down.")
   expect text.contains("Only a game that reaches day 120 is scored.")
@@ -276,39 +245,39 @@ test "help gives the rules, lead times and prices, and its examples work" {
 
   examples = text.lines().filter_map(line => line.cut_text("as in: ").1)
   expect examples.size == 3
-  for example in examples { expect not session.say(example).contains("Sorry") }
+  for example in examples { expect not player.say(example).contains("Sorry") }
 }
 
 const day_1 = "[day 1 of 120 | spares A:1 B:1 C:1]\n"
 const unplanned = "Plan for A: none.\nPlan for B: none.\nPlan for C: none.\n"
 
 test "plans need a game, and each game starts with none" {
-  var session = Session.new()
+  var player = Player.new()
   for line in ["plan", "plan A 40 2", "plan A off"] {
-    expect session.say(line) == "Sorry: There's no game yet. Type new to start one.\n{no_game}"
+    expect player.say(line) == "Sorry: There's no game yet. Type new to start one.\n{no_game}"
   }
 
-  _ = session.say("new 7")
-  expect session.say("plan A 40 2") == "Plan for A: swap at age 40, keep 2.\n{day_1}"
-  expect session.say("plan b never 1") == "Plan for B: no early swaps, keep 1.\n{day_1}"
-  _ = session.say("new 7")  // This is refused, so the plans stay.
-  expect session.say("plan") == """
+  _ = player.say("new 7")
+  expect player.say("plan A 40 2") == "Plan for A: swap at age 40, keep 2.\n{day_1}"
+  expect player.say("plan b never 1") == "Plan for B: no early swaps, keep 1.\n{day_1}"
+  _ = player.say("new 7")  // This is refused, so the plans stay.
+  expect player.say("plan") == """
     Plan for A: swap at age 40, keep 2.
     Plan for B: no early swaps, keep 1.
     Plan for C: none.
     {day_1}
     """
 
-  _ = session.say("end")
-  _ = session.say("new 7")
-  expect session.say("plan") == unplanned + day_1
+  _ = player.say("end")
+  _ = player.say("new 7")
+  expect player.say("plan") == unplanned + day_1
 }
 
 test "a bad plan is refused with advice, and changes nothing" {
   bad_age = "An age other than never has to be a whole number from 1 to 149."
-  var session = playing(7)
-  _ = session.say("plan A 30 1")
-  before = session.say("plan")
+  var player = playing(7)
+  _ = player.say("plan A 30 1")
+  before = player.say("plan")
   for (line, advice) in [
     ("plan A 0 1", bad_age),
     ("plan A 150 1", bad_age),
@@ -319,29 +288,28 @@ test "a bad plan is refused with advice, and changes nothing" {
     ),
     ("plan D 40 1", "A batch is A, B or C, as in: plan A 40 2"),
   ] {
-    expect session.say(line) == "Sorry: {advice}\n{day_1}"
-    expect session.say("plan") == before
+    expect player.say(line) == "Sorry: {advice}\n{day_1}"
+    expect player.say("plan") == before
   }
 }
 
 test "a plan can be replaced or turned off, and setting one is free" {
-  var session = playing(7)
-  _ = session.say("plan C 1 8")
-  _ = session.say("plan C 60 0")
-  expect session.say("plan").ends_with("Plan for C: swap at age 60, keep 0.\n{day_1}")
-  expect session.say("plan C off") == "Plan for C: none.\n{day_1}"
-  expect session.say("plan") == unplanned + day_1
-  expect player_counts(session.say("end")) == [0, 0, 0, 0, 0, 0]
+  var player = playing(7)
+  _ = player.say("plan C 1 8")
+  _ = player.say("plan C 60 0")
+  expect player.say("plan").ends_with("Plan for C: swap at age 60, keep 0.\n{day_1}")
+  expect player.say("plan C off") == "Plan for C: none.\n{day_1}"
+  expect player.say("plan") == unplanned + day_1
+  expect player_counts(player.say("end")) == [0, 0, 0, 0, 0, 0]
 }
 
 test "a plan skips a swap that would be refused, and makes it once it can" {
-  var session = playing(7)
-  _ = session.say("plan B 28 0")
-  expect session.say("wait 5").starts_with("Day 2.\nFAILED: bay 308 (C0-24) at age 26.\nDown: ")
-  expect session.say("wait")
-    .starts_with("Plan: Ordered 1 of batch B, to arrive on day 7.\nDay 3.\n")
-  _ = session.say("swap 308")
-  expect session.say("wait").starts_with("""
+  var player = playing(7)
+  _ = player.say("plan B 28 0")
+  expect player.say("wait 5").starts_with("Day 2.\nFAILED: bay 308 (C0-24) at age 26.\nDown: ")
+  expect player.say("wait").starts_with("Plan: Ordered 1 of batch B, to arrive on day 7.\nDay 3.\n")
+  _ = player.say("swap 308")
+  expect player.say("wait").starts_with("""
     Plan: Bay 307: pulled working B0-23, fitted B1-1 at age 2.
     Plan: Ordered 1 of batch B, to arrive on day 8.
     Day 4.
@@ -350,9 +318,9 @@ test "a plan skips a swap that would be refused, and makes it once it can" {
 }
 
 test "the plans act on the day that a game is ended, before its report" {
-  var session = playing(7)
-  for line in ["plan A 26 2", "plan B 60 1", "plan B 30 1", "plan B off"] { _ = session.say(line) }
-  ending = session.say("end")
+  var player = playing(7)
+  player.type_lines(["plan A 26 2", "plan B 60 1", "plan B 30 1", "plan B off"])
+  ending = player.say("end")
   expect ending.starts_with("""
     Plan: Bay 104: pulled working A0-4, fitted A1-1 at age 0.
     Plan: Ordered 4 of batch A, to arrive on day 4.
@@ -375,27 +343,25 @@ fn grades(ending: Str) -> List<Text> {
 }
 
 test "a report grades the ages that were accepted in its own game, and no others" {
-  var session = playing(7)
-  for line in ["plan A 86 8", "plan A 26 9", "plan B off", "plan C never 0"] {
-    _ = session.say(line)
-  }
+  var player = playing(7)
+  player.type_lines(["plan A 86 8", "plan A 26 9", "plan B off", "plan C never 0"])
 
-  expect grades(session.say("end")) == ["86 0%", "- -", "never 2%"]
-  for line in ["plan A 40 2", "new 7"] { _ = session.say(line) }
-  expect grades(session.say("end")) == ["- -", "- -", "- -"]
+  expect grades(player.say("end")) == ["86 0%", "- -", "never 2%"]
+  player.type_lines(["plan A 40 2", "new 7"])
+  expect grades(player.say("end")) == ["- -", "- -", "- -"]
 }
 
 test "the player's own order counts as a plan's stock" {
-  var session = playing(7)
-  for line in ["order A 2", "plan A 27 2"] { _ = session.say(line) }
-  ending = session.say("end")
+  var player = playing(7)
+  player.type_lines(["order A 2", "plan A 27 2"])
+  ending = player.say("end")
   expect not ending.contains("Plan:") and row(ending, "total")[0] == 40
 }
 
 test "a wait goes on past a planned batch's failure, and stops for a warning" {
-  var session = playing(7)
-  _ = session.say("plan C never 1")
-  reply = session.say("wait 10")
+  var player = playing(7)
+  _ = player.say("plan C never 1")
+  reply = player.say("wait 10")
   expect reply
     == """
       Day 2.
@@ -406,16 +372,16 @@ test "a wait goes on past a planned batch's failure, and stops for a warning" {
       WARNING: bay 304 (B0-20) at age 12.
 
       """
-      + session.say("status")
+      + player.say("status")
   expect reply.ends_with("[day 8 of 120 | spares A:1 B:1 C:0]\n")
-  expect session.say("wait 10")
+  expect player.say("wait 10")
     .starts_with("Day 10.\nDelivered: 1 of batch C.\nWARNING: bay 106 (C0-6) at age 24.\n")
 }
 
 test "one plan replaces a failed drive in time for another to swap its partner" {
-  var session = playing(7)
-  for line in ["plan B 28 0", "plan C never 0"] { _ = session.say(line) }
-  reply = session.say("wait 2")
+  var player = playing(7)
+  player.type_lines(["plan B 28 0", "plan C never 0"])
+  reply = player.say("wait 2")
   expect reply
     == """
       Day 2.
@@ -426,27 +392,21 @@ test "one plan replaces a failed drive in time for another to swap its partner" 
       Day 3.
 
       """
-      + session.say("status")
+      + player.say("status")
   expect reply.ends_with("[day 3 of 120 | spares A:1 B:0 C:0]\n")
 }
 
 test "on the day that a wait stops, the player acts before the plans do" {
-  var session = playing(7)
-  _ = session.say("plan C never 0")
-  expect session.say("wait").starts_with("Day 2.\nFAILED: bay 308 (C0-24) at age 26.\nDown: 308")
-  expect session.say("swap 308").starts_with("Bay 308: pulled failed")
-  expect session.say("wait").starts_with("Day 3.\n")
-}
-
-fn with_plans_of_55_2(seed: Seed) -> Session {
-  var session = playing(seed)
-  for line in ["plan A 55 2", "plan B 55 2", "plan C 55 2"] { _ = session.say(line) }
-  session
+  var player = playing(7)
+  _ = player.say("plan C never 0")
+  expect player.say("wait").starts_with("Day 2.\nFAILED: bay 308 (C0-24) at age 26.\nDown: 308")
+  expect player.say("swap 308").starts_with("Bay 308: pulled failed")
+  expect player.say("wait").starts_with("Day 3.\n")
 }
 
 test "a wait stops on the day after a plan fits a spare with a warning, and just once" {
-  var session = with_plans_of_55_2(195)
-  expect session.say("wait 120") == """
+  var player = playing(195, plans_of_55_2)
+  expect player.say("wait 120") == """
     Plan: Ordered 1 of batch A, to arrive on day 4.
     Plan: Ordered 1 of batch B, to arrive on day 6.
     Plan: Ordered 1 of batch C, to arrive on day 9.
@@ -461,33 +421,33 @@ test "a wait stops on the day after a plan fits a spare with a warning, and just
     [day 3 of 120 | spares A:1 B:0 C:1]
 
     """
-  expect session.say("wait 120").starts_with("Day 4.\n") and session.day() == 9
+  expect player.say("wait 120").starts_with("Day 4.\n") and player.day() == 9
 }
 
 test "a warning on a spare that the player fits stops nothing" {
-  var session = playing(195)
-  _ = session.say("wait 120")
-  expect session.say("swap 304").contains("fitted B1-1 at age 1 with a warning.\n[day 2 ")
-  expect session.say("wait 120").starts_with("Day 4.\nFAILED: bay 304 (B1-1) at age 3.\n")
+  var player = playing(195)
+  _ = player.say("wait 120")
+  expect player.say("swap 304").contains("fitted B1-1 at age 1 with a warning.\n[day 2 ")
+  expect player.say("wait 120").starts_with("Day 4.\nFAILED: bay 304 (B1-1) at age 3.\n")
 }
 
 test "the player can swap a warned spare that a plan fitted, before it fails" {
-  var session = with_plans_of_55_2(72)
-  expect session.say("wait 120").contains("\nWarnings: 305 (C1-1) since day 22.\n")
-  expect session.day() == 27
-  expect session.say("swap 305")
+  var player = playing(72, plans_of_55_2)
+  expect player.say("wait 120").contains("\nWarnings: 305 (C1-1) since day 22.\n")
+  expect player.day() == 27
+  expect player.say("swap 305")
     .starts_with("Bay 305: pulled working C1-1, fitted C26-1 at age 1.\n")
 }
 
 test "that stop changes nothing for a player who only waits" {
-  ending = waits_under(["plan A 55 2", "plan B 55 2", "plan C 55 2"], 72).join("")
+  ending = waits_under(plans_of_55_2, 72).join("")
   expect row(ending, "total")[0] == 5786 and ending.contains("\nScore: 833 over par.")
 }
 
 test "a warned spare that's fitted on the day that a wait leaves stops it, even once it has failed" {
-  var session = with_plans_of_55_2(0)
-  while session.day() < 77 { _ = session.say("wait 120") }
-  expect session.say("wait 120") == """
+  var player = playing(0, plans_of_55_2)
+  while player.day() < 77 { _ = player.say("wait 120") }
+  expect player.say("wait 120") == """
     Plan: Bay 205: pulled working A22-1, fitted A60-1 at age 17 with a warning.
     Plan: Ordered 1 of batch A, to arrive on day 80.
     Plan: Ordered 1 of batch B, to arrive on day 82.
@@ -503,10 +463,9 @@ test "a warned spare that's fitted on the day that a wait leaves stops it, even 
 }
 
 // Sets the plans on day 1, and returns the reply to each `wait 120` until the game is over.
-fn waits_under(plans: [Text], seed: Seed) -> List<Text> {
-  var session = playing(seed), replies = List<Text>()
-  for line in plans { expect session.say(line).starts_with("Plan for ") }
-  while session.current is not none { replies.push(session.say("wait 120")) }
+fn waits_under(plans: [Str], seed: Seed) -> List<Text> {
+  var player = playing(seed, plans), replies = List<Text>()
+  while replies.last()?.ends_with(no_game) != true { replies.push(player.say("wait 120")) }
   replies
 }
 
@@ -524,21 +483,21 @@ test "the policy's figures are level with par, in a few waits" {
 
 test "they're level with par on any seed, however long each wait is" (seed: Seed, days: Days) {
   set_time_limit(120s)
-  var session = playing(seed)
+  var player = playing(seed)
   for at, best in policy.best_plans(World.new(seed).unseal()) {
     plan = best else panic("the policy plans every batch")
-    reply = session.say(plan_command(Batch.all[at], plan.swap_age, plan.reserve))
+    reply = player.say(plan_command(Batch.all[at], plan.swap_age, plan.reserve))
     expect reply.starts_with("Plan for ")
   }
 
-  while session.day() < last_day { _ = session.say("wait {days}") }
-  ending = session.say("wait")
+  while player.day() < last_day { _ = player.say("wait {days}") }
+  ending = player.say("wait")
   expect player_counts(ending) == policy_counts(ending)
   expect ending.contains("\nScore: level with par.")
 }
 
 test "one age for every batch is over par, and the plans still act on the last day" {
-  replies = waits_under(["plan A 55 2", "plan B 55 2", "plan C 55 2"], 42)
+  replies = waits_under(plans_of_55_2, 42)
   expect replies.size == 16 and replies[14].contains("\n[day 120 of 120")
   ending = replies[15]
   expect ending.starts_with("Plan: Bay 205: pulled working A65-1, fitted A109-1 at age 11.\n")
@@ -548,10 +507,6 @@ test "one age for every batch is over par, and the plans still act on the last d
 }
 
 type Keep = Int where 0 <= it <= 8
-
-fn plan_command(batch: Batch, age: Int?, keep: Int) -> Text {
-  "plan {letter(batch)} {age.map(days => "{days}") else "never"} {keep}"
-}
 
 type Step =
   | order(Batch, Quantity)
@@ -569,7 +524,7 @@ type Step =
 
 // Plays one game, which ends at the last step if not before, and returns all its replies.
 fn compare_with_narrator(seed: Seed, is_seed_chosen: Bool, steps: [Step]) -> Text {
-  var session = Session.new(), narrator = Narrator.new(World.new(seed))
+  var player = Player.new(), narrator = Narrator.new(World.new(seed))
   if not is_seed_chosen { Random.below.answer_next(seed) }
   (opening, heading) = if is_seed_chosen {
     ("new {seed}", "seed {seed}")
@@ -577,7 +532,7 @@ fn compare_with_narrator(seed: Seed, is_seed_chosen: Bool, steps: [Step]) -> Tex
     ("new", "a secret seed")
   }
 
-  var replies = session.say(opening)
+  var replies = player.say(opening)
   expect replies
     == "New game, with {heading}. Each row is a mirror.\n{narrator.racks()}{narrator.prompt()}"
 
@@ -609,7 +564,7 @@ fn compare_with_narrator(seed: Seed, is_seed_chosen: Bool, steps: [Step]) -> Tex
       :new => ("new {seed}", "Sorry: You're in a game. Type end to finish it first.\n")
     }
 
-    reply = session.say(line)
+    reply = player.say(line)
     expect reply == expected + narrator.prompt()
     replies.add(reply)
   }
@@ -618,7 +573,7 @@ fn compare_with_narrator(seed: Seed, is_seed_chosen: Bool, steps: [Step]) -> Tex
   var model = copy narrator.model
   model.close_day()
   ending = Ending { truth: World.new(seed).unseal(), day: model.day, tally: model.tally }
-  last_reply = session.say(closing)
+  last_reply = player.say(closing)
   expect last_reply
     == actions + report.render(ending, is_seed_chosen, narrator.last_plans).text + no_game
   replies + last_reply
@@ -701,24 +656,24 @@ test "so are long games with plans" {
 test "typing the swaps and orders that a game told of gives the same news and costs" {
   seed = each(0..10)
   told = compare_with_narrator(seed, true, steps_with_plans(seed))
-  var session = playing(seed), replies = ""
+  var player = playing(seed), replies = ""
   for line in told.lines() {
     action = line.trim_prefix("Plan: ")
     typed = match action.words().list() {
       ["Bay", bay, ..] => "swap {bay.trim_suffix(":")}"
       ["Ordered", count, _, _, batch, ..] => "order {batch.trim_suffix(",")} {count}"
       ["Day", day, ..] => {
-        replies.add(session.wait_until(day.trim_suffix(".").to_int() else panic("it's a number")))
+        replies.add(player.wait_until(day.trim_suffix(".").to_int() else panic("it's a number")))
         continue
       }
       else => continue
     }
 
-    expect session.say(typed).starts_with("{action}\n")
+    expect player.say(typed).starts_with("{action}\n")
   }
 
   expect told.contains("\nPlan: ") and news_in(replies) == news_in(told)
-  expect player_counts(session.say("end")) == player_counts(told)
+  expect player_counts(player.say("end")) == player_counts(told)
 }
 
 fn news_in(replies: Str) -> List<Str> {
@@ -727,7 +682,7 @@ fn news_in(replies: Str) -> List<Str> {
 }
 
 test "a bad command is refused with advice, and costs nothing" {
-  var session = playing(7)
+  var player = playing(7)
   for (line, advice) in [
     ("new x", "A seed has to be a whole number from 0 to 9223372036854775807."),
     ("wait 121", "The number of days has to be a whole number from 1 to 120."),
@@ -738,24 +693,24 @@ test "a bad command is refused with advice, and costs nothing" {
     ("swap 101 109", "A bay is a number in the racks table, such as 101 or 308."),
     ("plan D off", "A batch is A, B or C, as in: plan A off"),
   ] {
-    expect session.say(line) == "Sorry: {advice}\n{day_1}"
+    expect player.say(line) == "Sorry: {advice}\n{day_1}"
   }
 
-  expect row(session.say("end"), "total")[0] == 0
+  expect row(player.say("end"), "total")[0] == 0
 }
 
 // On seed 32, spare A1-1 gets its warning on day 2.
 test "a wait goes on past a warning on the shelf, which shows in the racks" {
-  var session = playing(32)
-  expect session.say("wait 120").starts_with("Day 5.\nWARNING: bay 206 (B0-14) at age 27.\n")
-  expect session.say("racks")
+  var player = playing(32)
+  expect player.say("wait 120").starts_with("Day 5.\nWARNING: bay 206 (B0-14) at age 27.\n")
+  expect player.say("racks")
     .contains("\nSpares: A1-1 at age 4 with a warning, B1-1 at age 4, C1-1 at age 4.\n")
 }
 
 test "end finishes the game that day, even if a plan then fits a spare with a warning" {
-  var session = playing(195)
-  for line in ["wait 120", "plan B never 0"] { _ = session.say(line) }
-  ending = session.say("end")
+  var player = playing(195)
+  player.type_lines(["wait 120", "plan B never 0"])
+  ending = player.say("end")
   expect ending.starts_with("""
     Plan: Bay 304: pulled failed B0-20, fitted B1-1 at age 1 with a warning.
     Game over on day 2 of 120. The seed was 195, which you chose.
@@ -765,9 +720,9 @@ test "end finishes the game that day, even if a plan then fits a spare with a wa
 }
 
 test "a plan swaps a bay only once a day, even if the spare that it fits is already due" {
-  var session = playing(42)
-  for line in ["order A 16", "wait 30", "wait", "plan A 1 0"] { _ = session.say(line) }
-  expect session.say("wait") == """
+  var player = playing(42)
+  player.type_lines(["order A 16", "wait 30", "wait", "plan A 1 0"])
+  expect player.say("wait") == """
     Plan: Bay 101: pulled working A0-1, fitted A1-1 at age 4.
     Plan: Bay 104: pulled working A0-4, fitted A4-1 at age 1.
     Plan: Bay 107: pulled working A0-7, fitted A4-2 at age 1.
