@@ -1,8 +1,6 @@
 // Plays games to their end, and reads their reports.
 import ./command { Days }
-import ./player {
-  Player, no_game, plan_command, plans_of_55_2, player_counts, playing, policy_counts, row,
-}
+import ./player { Player, plan_command, plans_of_55_2, player_counts, playing, policy_counts, row }
 import ./policy
 import ./rules { Batch, last_day }
 import ./world { Seed, World }
@@ -19,7 +17,7 @@ fn idle_game(seed: Seed, final_day: Int, closing: Str) -> Text {
 // Sets the plans on day 1, and returns the reply to each `wait 120` until the game is over.
 fn waits_under(plans: [Str], seed: Seed) -> List<Text> {
   var player = playing(seed, plans), replies = List<Text>()
-  while replies.last()?.ends_with(no_game) != true { replies.push(player.say("wait 120")) }
+  while player.is_in_a_game() { replies.push(player.say("wait 120")) }
   replies
 }
 

@@ -33,6 +33,8 @@ pub fn Player.type_lines(edit self, lines: [Str]) {
   for line in lines { _ = @say(line) }
 }
 
+pub fn Player.is_in_a_game(self) -> Bool { not @last_reply.ends_with(no_game) }
+
 pub fn Player.day(self) -> Int {
   @last_reply.cut_text("[day ").1?.words().first()?.to_int() else panic("there's no game")
 }
