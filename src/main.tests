@@ -7,8 +7,31 @@ import ./session { Session }
 
 const unknown = "Sorry: That isn't a command. Type help to list them.\n"
 
+// The first two connections are the simulation's own checks that the server is up, so the first
+// player to join is player 3 in the log. The scenario starts once those two have left.
 fn with_server(scenario: fn()) {
-  scenarios.run(main, settings: ["--listen", "127.0.0.1:8090"], scenario)
+  scenarios.run(main, settings: ["--listen", "127.0.0.1:8090"], () => {
+    wait(5s)
+    scenario()
+  })
+}
+
+// For a scenario that starts the server itself. Nothing checks that it's up, so players count
+// from 1.
+fn without_server(scenario: fn()) { scenarios.run(main, autostart: false, scenario) }
+
+fn start_on(port: Int) -> scenarios.HostProcess {
+  server = scenarios.start_command("--listen 127.0.0.1:{port}")
+  wait(1s)
+  server
+}
+
+// Returns all that's logged during the scenario, and in the five seconds after it.
+fn log_of(scenario: fn()) -> List<Text> {
+  since = checkpoint()
+  scenario()
+  wait(5s)
+  since.log_lines()
 }
 
 // Sends text on the named connection, which stays open, and returns what arrives within a second.
@@ -160,25 +183,22 @@ fn count_decimals(text: Str) -> Int {
 
 test "no curve or secret seed is sent or logged before the end" with scenarios {
   with_server(() => {
-    wait(5s)  // Players 1 and 2 are the test's own checks that the server is up.
-    since = checkpoint()
-    join("ann")
     round = "status\nracks\nhistory\norder a\nswap 101 102 103\nwait 9\nnew\nhelp\n"
-    during = send("ann", "new\n" + round.repeat(12))
-    log_during: List<Text> = ["player 3 joined", "player 3 started a game with a secret seed"]
-    wait(5s)
-    expect since.log_lines() == log_during
-    ending = send("ann", "end\nquit\n")
+    var during = "", ending = ""
+    log_during = log_of(() => {
+      join("ann")
+      during = send("ann", "new\n" + round.repeat(12))
+    })
 
-    seed = between(ending, "The seed was ", ',')
-    expect not during.contains(seed)
+    log_after = log_of(() => ending = send("ann", "end\nquit\n"))
+
+    expect log_during == ["player 3 joined", "player 3 started a game with a secret seed"]
+    expect log_after == [finished_line(3, ending), "player 3 left (closed)"]
+    expect not during.contains(between(ending, "The seed was ", ','))
 
     // A shape is the only number that's written with a decimal point.
     expect count_decimals(ending) == 3
     expect count_decimals(during) == 0
-
-    wait(5s)
-    expect since.log_lines() == log_during + [finished_line(3, ending), "player 3 left (closed)"]
   })
 }
 
@@ -196,21 +216,21 @@ test "a player who drops out in the middle of a line leaves the others playing" 
 test "a player is sent just what a session says, and the log has only the games' own lines"
     with scenarios {
   with_server(() => {
-    wait(5s)
-    since = checkpoint()
-    join("ann")
     var session = Session.new(), replies = ""
-    for line in ["new 42", "order a 2", "wait 30", "swap 101", "racks", "hlep", "end", "new 7"] {
-      reply = send("ann", "{line}\n")
-      expect reply == session.answer(line).text
-      replies.add(reply)
-    }
+    log = log_of(() => {
+      join("ann")
+      for line in ["new 42", "order a 2", "wait 30", "swap 101", "racks", "hlep", "end", "new 7"] {
+        reply = send("ann", "{line}\n")
+        expect reply == session.answer(line).text
+        replies.add(reply)
+      }
 
-    // A refused line leaves the game as it was.
-    expect send("ann", "x".repeat(2000) + "\n") == session.refuse("That line is too long.").text
-    expect send("ann", "wait 30\n") == session.answer("wait 30").text
-    wait(5s)
-    expect since.log_lines() == [
+      // A refused line leaves the game as it was.
+      expect send("ann", "x".repeat(2000) + "\n") == session.refuse("That line is too long.").text
+      expect send("ann", "wait 30\n") == session.answer("wait 30").text
+    })
+
+    expect log == [
       "player 3 joined",
       "player 3 started a game with seed 42",
       finished_line(3, replies),
@@ -221,32 +241,21 @@ test "a player is sent just what a session says, and the log has only the games'
 
 test "a player who takes no replies for a minute is dropped, and nobody else is" with scenarios {
   with_server(() => {
-    wait(5s)
     for player in ["ann", "bo", "cy"] {
       join(player)
-      _ = send(player, "new 42\n")
+      type_lines(player, ["new 42"])
     }
 
-    wait(5s)
-    since = checkpoint()
-    _ = write_bytes("bo", "help\n".repeat(3000), 0s)
-    wait(55s)
-    expect since.log_lines().is_empty()
-    wait(15s)
-    expect since.log_lines()
+    in_55_seconds = log_of(() => {
+      _ = write_bytes("bo", "help\n".repeat(3000), 0s)
+      wait(50s)
+    })
+
+    expect in_55_seconds.is_empty()
+    expect log_of(() => wait(10s))
       == ["player 4 abandoned seed 42 on day 1", "player 4 left (write_timeout)"]
     for player in ["ann", "cy"] { expect send(player, "wait\n").starts_with("Day 2.\n") }
   })
-}
-
-// Has ann join as player 3, and returns all that's logged after that.
-fn log_of(scenario: fn()) -> List<Text> {
-  wait(5s)
-  join("ann")
-  since = checkpoint()
-  scenario()
-  wait(5s)
-  since.log_lines()
 }
 
 fn type_lines(player: Str, lines: [Str]) {
@@ -263,6 +272,7 @@ fn wait_for_report(player: Str) -> Text {
 
 test "a game that's ended early is logged with its total, and no score" with scenarios {
   with_server(() => {
+    join("ann")
     expect log_of(() => type_lines("ann", ["new 7", "plan A 26 2", "end", "quit"])) == [
       "player 3 started a game with seed 7",
       "player 3 finished seed 7 on day 1: total 177, no score",
@@ -273,6 +283,7 @@ test "a game that's ended early is logged with its total, and no score" with sce
 
 test "whole games are logged as over, under or level with par, as reported" with scenarios {
   with_server(() => {
+    join("ann")
     var reports = List<Text>()
     log = log_of(() => {
       openings: List<List<Str>> = [
@@ -301,6 +312,7 @@ test "whole games are logged as over, under or level with par, as reported" with
 test "a refused command logs nothing, and nor does a move that leaves the game going"
     with scenarios {
   with_server(() => {
+    join("ann")
     lines = ["end", "new x", "new 7", "new 8", "order A 2", "end", "end"]
     expect log_of(() => type_lines("ann", lines)) == [
       "player 3 started a game with seed 7",
@@ -318,6 +330,7 @@ const finished_at_once = """
 // The replies fill the connection, so some of them have to be held back and sent again.
 test "a player who is slow to read has each game logged once" with scenarios {
   with_server(() => {
+    join("ann")
     log = log_of(() => {
       var received = write_bytes("ann", "new 7\nend\n".repeat(150), 0s).bytes()
       wait(5s)
@@ -331,6 +344,7 @@ test "a player who is slow to read has each game logged once" with scenarios {
 
 test "a game is logged as abandoned however its player goes, before the left line" with scenarios {
   with_server(() => {
+    join("ann")
     way = each("quit", "close", "silence", "shutdown")
     log = log_of(() => {
       type_lines("ann", ["new 7", "wait 10"])
@@ -352,6 +366,7 @@ test "a game is logged as abandoned however its player goes, before the left lin
 
 test "a player who closes with lines unanswered is logged as gone within seconds" with scenarios {
   with_server(() => {
+    join("ann")
     log = log_of(() => {
       type_lines("ann", ["new 7"])
       _ = write_bytes("ann", "help\n".repeat(20_000), 0s)
@@ -390,6 +405,7 @@ test "whatever a player pastes before closing, each game ends once and the playe
 ) with scenarios {
   set_time_limit(120s)
   with_server(() => {
+    join("ann")
     log = log_of(() => {
       type_lines("ann", ["new 7"])
       lines = paste.map(((pasted, repeats)) => pasted.text().repeat(repeats)).join("")
@@ -407,6 +423,7 @@ test "whatever a player pastes before closing, each game ends once and the playe
 
 test "a game that's quit on day 120 is abandoned, and has no score" with scenarios {
   with_server(() => {
+    join("ann")
     log = log_of(() => {
       type_lines("ann", ["new 42"] + plans_of_55_2)
       _ = send("ann", "wait 120\n".repeat(15) + "quit\n")
@@ -422,6 +439,7 @@ test "a game that's quit on day 120 is abandoned, and has no score" with scenari
 
 test "a shutdown abandons the games that are on, and no others" with scenarios {
   with_server(() => {
+    join("ann")
     log = log_of(() => {
       join("bo")
       type_lines("bo", ["new 42", "wait 3"])
@@ -442,34 +460,36 @@ test "a shutdown abandons the games that are on, and no others" with scenarios {
 
 // A terminal that closes usually sends its signal more than once.
 test "every signal that asks for a stop tells the players, and logs every game" with scenarios {
-  scenarios.run(main, autostart: false, () => {
-    server = scenarios.start_command("--listen 127.0.0.1:8090")
-    wait(1s)
+  without_server(() => {
+    server = start_on(8090)
     for player in ["playing", "idle", "behind"] { join(player) }
     type_lines("playing", ["new 7", "wait"])
     type_lines("behind", ["new 8"])
     _ = write_bytes("behind", "help\n".repeat(3000), 0s)
     wait(5s)
 
-    since = checkpoint()
-    signal: unix.SignalKind = each(:term, :int, :hup)
-    for _ in 0..each(1, 2) {
-      server.signal(signal)
-      wait(100ms)
-    }
+    log = log_of(() => {
+      signal: unix.SignalKind = each(:term, :int, :hup)
+      for _ in 0..each(1, 2) {
+        server.signal(signal)
+        wait(100ms)
+      }
 
-    expect server.wait_for_exit(5s) == 0
+      expect server.wait_for_exit(5s) == 0
+    })
+
     for player in ["playing", "idle"] {
       expect send(player, "") == "The server is shutting down.\n"
     }
 
-    expect since.log_lines().filter(line => not line.contains(" left ")).sorted()
+    expect log.filter(line => not line.contains(" left ")).sorted()
       == ["player 1 abandoned seed 7 on day 2", "player 3 abandoned seed 8 on day 1"]
   })
 }
 
 test "a secret game's fleet can be brought up from the log, however it ended" with scenarios {
   with_server(() => {
+    join("ann")
     moves = "racks\nwait 30\nwait 30\nracks\n"
     var seen = ""
     log = log_of(() => {
@@ -487,6 +507,7 @@ test "a secret game's fleet can be brought up from the log, however it ended" wi
 
 test "players who come and go at once each get their own lines, in order" with scenarios {
   with_server(() => {
+    join("ann")  // She stays idle, and gets no more lines.
     log = log_of(() => {
       _ = simulate(only: [], () => {
         tasks.map_index(3, i => send("player-{i}", "new {i}\nend\nnew 1{i}\nwait\nquit\n"))
@@ -529,6 +550,7 @@ fn shut_down_while_behind(lines: Str) -> Text {
 // The padding decides whether the reply that's held back is a game's opening or its report.
 test "a game is logged as finished only if its report was sent" with scenarios {
   with_server(() => {
+    join("ann")
     padding = "\n".repeat(each(0, 20, 40, 60))
     var received = ""
     log = log_of(() => received = shut_down_while_behind(padding + "new 7\nend\n".repeat(150)))
@@ -545,6 +567,7 @@ test "a game is logged as finished only if its report was sent" with scenarios {
 
 test "a game whose report is held back is abandoned on the day that it ended" with scenarios {
   with_server(() => {
+    join("ann")
     padding = "\n".repeat(40)
     var received = ""
     log = log_of(() => {
@@ -576,7 +599,7 @@ test "quit on day 120 gets only a goodbye, and hangs up" with scenarios {
 }
 
 test "without an address to listen on, the server exits with 2" with scenarios {
-  scenarios.run(main, autostart: false, () => {
+  without_server(() => {
     refused = scenarios.run_command(each("", "--listen x"))
     expect refused.exit_code == 2
     expect not (refused.stdout + refused.stderr).contains("listening on")
@@ -592,9 +615,8 @@ test "on a port that's in use, the server says so and exits with 1" with scenari
 }
 
 test "asked for any free port, the server says which one it has" with scenarios {
-  scenarios.run(main, autostart: false, () => {
-    server = scenarios.start_command("--listen 127.0.0.1:0")
-    wait(1s)
+  without_server(() => {
+    server = start_on(0)
     port = between(server.stdout(), "listening on 127.0.0.1:", '\n').to_int()
     scenarios.connect_to("ann", net.Port(port else panic("it's a number")))
     join("ann")
