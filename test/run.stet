@@ -14,6 +14,10 @@ fn check(condition: Bool, expectation: Str) {
   if not condition { panic("expected that {expectation}") }
 }
 
+fn server_port() -> net.Port { settings.port("PORT") else panic("PORT isn't set") }
+
+fn connect() -> net.Conn { net.connect("127.0.0.1", server_port()) }
+
 // Sends all the commands, closes its side as `nc -N` does, and returns all that comes back.
 fn finish(connection: net.Conn, commands: Str) -> Text {
   (_, replies) = tasks.all(
@@ -33,24 +37,22 @@ fn read_to_end(connection: net.Conn) -> Text {
   received.utf8_lossy()
 }
 
-fn converse(port: net.Port, commands: Str) -> Text {
-  finish(net.connect("127.0.0.1", port), commands)
-}
+fn converse(commands: Str) -> Text { finish(connect(), commands) }
 
 // Fills the stock whenever it can, and swaps every spare in on the day that it arrives.
-fn play_largest_game(port: net.Port) {
+fn play_largest_game() {
   day = "swap 101 102 103\n".repeat(100) + "order a 99\norder b 99\norder c 99\nhistory\nwait\n"
-  replies = converse(port, "new 1\n" + day.repeat(120))
+  replies = converse("new 1\n" + day.repeat(120))
   check(replies.count("Delivered: 99 of batch A") == 39, "batch A is delivered every three days")
   check(replies.count("\n[") == 2 + 120 * day.count("\n"), "every line is answered")
   check(replies.contains(final_score), "the largest game is scored")
 }
 
 // These plans swap every drive daily while there are spares, so the waits have the most to tell.
-fn play_busiest_plans(port: net.Port) {
+fn play_busiest_plans() {
   plans = "plan a 1 8\nplan b 1 8\nplan c 1 8\n"
   round = "order a 80\norder b 80\norder c 80\nwait 120\n"
-  replies = converse(port, "new 1\n" + plans + round.repeat(120))
+  replies = converse("new 1\n" + plans + round.repeat(120))
   count = replies.cut_text("\nearly swaps").1?.words().get(1) else panic("the game ends")
   check(count.to_int() == replies.count("pulled working"), "every early swap is told")
   check(replies.count("Plan: Bay ") > 1000, "the plans are kept busy")
@@ -59,8 +61,8 @@ fn play_busiest_plans(port: net.Port) {
 
 // Ending is the slowest command. If the flood's lines were answered first, they'd all be done by
 // the time that the other player got a reply.
-fn play_beside_a_flood(port: net.Port) {
-  flooder = net.connect("127.0.0.1", port)
+fn play_beside_a_flood() {
+  flooder = connect()
   flooder.add("new 1\nend\n".repeat(3000))
   Net.shutdown(flooder)
   _ = flooder.next()
@@ -71,7 +73,7 @@ fn play_beside_a_flood(port: net.Port) {
       Clock.monotonic()
     },
     () => {
-      check(converse(port, "new\nwait\nend").contains(early_end), "a newcomer can play")
+      check(converse("new\nwait\nend").contains(early_end), "a newcomer can play")
       Clock.monotonic()
     },
   )
@@ -87,22 +89,22 @@ fn ends_within<E>(limit: Duration, work: fn() fails E) -> Bool {
 }
 
 // If the server kept reading from a player who takes no replies, that one could fill its memory.
-fn send_without_reading(port: net.Port) {
-  flooder = net.connect("127.0.0.1", port)
+fn send_without_reading() {
+  flooder = connect()
   megabyte = "help\n".repeat(200_000)
   is_all_sent = ends_within(2s, () => {
     for _ in 0..200 { flooder.add(megabyte) }
   })
 
   check(not is_all_sent, "the server stops reading")
-  check(converse(port, "new\nend").contains(early_end), "others can still play")
+  check(converse("new\nend").contains(early_end), "others can still play")
 }
 
-fn play_with_a_full_house(port: net.Port) {
+fn play_with_a_full_house() {
   var players = List<net.Conn>()
-  for _ in 0..1000 { players.push(net.connect("127.0.0.1", port)) }
+  for _ in 0..1000 { players.push(connect()) }
   for player in players { player.add("new 7\n") }
-  latecomer = net.connect("127.0.0.1", port)
+  latecomer = connect()
   check(not ends_within(500ms, () => { _ = latecomer.next() }), "a newcomer waits for a place")
 
   commands = "wait 120\n".repeat(120)
@@ -115,24 +117,24 @@ fn play_with_a_full_house(port: net.Port) {
 }
 
 // Each visit logs two lines, and a pipe is full after about 1,400 visits.
-fn play_while_the_log_is_stuck(port: net.Port) {
-  player = net.connect("127.0.0.1", port)
+fn play_while_the_log_is_stuck() {
+  player = connect()
   player.add("new 42\n")
   for _ in 0..3000 {
-    check(ends_within(10s, () => { _ = converse(port, "") }), "a stuck log holds no visitor up")
+    check(ends_within(10s, () => { _ = converse("") }), "a stuck log holds no visitor up")
   }
 
   // These games log more than the 1 MB that's kept.
-  games = converse(port, "new {Int.max_value()}\nend\n".repeat(10_000))
+  games = converse("new {Int.max_value()}\nend\n".repeat(10_000))
   check(games.count(early_end) == 10_000, "a stuck log holds no game up")
 
   commands = "wait 30\nend\n"
-  check(finish(player, commands) == converse(port, "new 42\n" + commands), "a game goes on")
+  check(finish(player, commands) == converse("new 42\n" + commands), "a game goes on")
 }
 
-fn server_words(port: net.Port) -> List<Text> {
+fn server_words() -> List<Text> {
   program = Env.get("PROGRAM") else panic("PROGRAM isn't set")
-  ["{program}", "--listen", "127.0.0.1:{port}"]
+  ["{program}", "--listen", "127.0.0.1:{server_port()}"]
 }
 
 // Returns once the server has said that it's listening.
@@ -142,16 +144,16 @@ fn launch(command: exec.Command, options: exec.Start) -> exec.Child {
   server
 }
 
-fn start_server(port: net.Port, log: exec.Stdio) -> exec.Child {
-  launch(exec.any_command(server_words(port)), exec.Start { output: :pipe, error: log })
+fn start_server(log: exec.Stdio) -> exec.Child {
+  launch(exec.any_command(server_words()), exec.Start { output: :pipe, error: log })
 }
 
 fn stop_server(server: exec.Child) {
   check(exec.stop(server, :term, 10s) is :exited(0), "the server stops cleanly")
 }
 
-fn with_server<E>(port: net.Port, log: exec.Stdio, play: fn() fails E) {
-  server = start_server(port, log)
+fn with_server<E>(log: exec.Stdio, play: fn() fails E) {
+  server = start_server(log)
   play()
   stop_server(server)
 }
@@ -166,8 +168,8 @@ fn ask(player: net.Conn, commands: Str, awaited: Str) {
 }
 
 // Returns once the game has started.
-fn join_and_start(port: net.Port, seed: Int) -> net.Conn {
-  player = net.connect("127.0.0.1", port)
+fn join_and_start(seed: Int) -> net.Conn {
+  player = connect()
   ask(player, "new {seed}\n", "[day 1 ")
   player
 }
@@ -178,13 +180,13 @@ fn story_of(id: Int, log: [Str]) -> Text {
   log.filter_map(line => line.strip_prefix(prefix)).join("; ")
 }
 
-fn shut_down_a_full_house(port: net.Port) {
-  server = start_server(port, log: :pipe)
+fn shut_down_a_full_house() {
+  server = start_server(log: :pipe)
   stream = Exec.stream(server, :error) else panic("the log is piped")
   (_, log) = tasks.all(
     () => {
       var players = List<net.Conn>()
-      for id in 1..=1000 { players.push(join_and_start(port, seed: 5000 + id)) }
+      for id in 1..=1000 { players.push(join_and_start(seed: 5000 + id)) }
       stop_server(server)
       check(players.size == 1000, "everyone stays until the shutdown")
     },
@@ -203,6 +205,8 @@ fn shut_down_a_full_house(port: net.Port) {
 }
 
 const log_file = "drives.log"
+
+fn fresh_log_file() -> exec.Stdio { :file(log_file, :truncate) }
 
 // Returns the log's file once `phrase` is in it that many times, which may take a few seconds.
 fn log_with(phrase: Str, times: Int = 1) -> Text {
@@ -225,7 +229,7 @@ fn check_abandoned(id: Int, log: [Str]) {
   )
 }
 
-fn leave_with_lines_unanswered(port: net.Port) {
+fn leave_with_lines_unanswered() {
   for (lines, linger, is_reset) in [
     ("status\n".repeat(3), 0s, false),
     ("status\n".repeat(10), 0s, false),
@@ -233,8 +237,8 @@ fn leave_with_lines_unanswered(port: net.Port) {
     ("status\n".repeat(2), 0s, true),
     ("help\n".repeat(20_000), 1s, false),
   ] {
-    with_server(port, log: :file(log_file, :truncate), () => {
-      player = join_and_start(port, seed: 7)
+    with_server(log: fresh_log_file(), () => {
+      player = join_and_start(seed: 7)
       player.add(lines)
       if linger > 0s { _ = tasks.sleep(linger) }
       if is_reset { net.reset(player) } else { Net.close(player) }
@@ -244,10 +248,10 @@ fn leave_with_lines_unanswered(port: net.Port) {
 }
 
 // There are more visitors than places, so the last ones need the first ones' places.
-fn play_while_visitors_vanish(port: net.Port) {
-  player = join_and_start(port, seed: 42)
+fn play_while_visitors_vanish() {
+  player = join_and_start(seed: 42)
   for _ in 0..1500 {
-    visitor = net.connect("127.0.0.1", port)
+    visitor = connect()
     check(ends_within(10s, () => ask(visitor, "", "[no game")), "every visitor is greeted")
     ask(visitor, "new 7\n", "[day 1 ")
     visitor.add("status\n".repeat(10))
@@ -260,8 +264,8 @@ fn play_while_visitors_vanish(port: net.Port) {
   check(finish(player, "wait\n").starts_with("Day 2.\n"), "the first player's game goes on")
 }
 
-fn finish_sending_and_read_on(port: net.Port) {
-  replies = converse(port, "new 7\n" + "status\n".repeat(3) + "order A 2\nend\n")
+fn finish_sending_and_read_on() {
+  replies = converse("new 7\n" + "status\n".repeat(3) + "order A 2\nend\n")
   check(replies.count("\n[") == 1 + 6, "the greeting and all six replies come")
   check(
     story_of(1, log_with(" left ").lines())
@@ -271,17 +275,25 @@ fn finish_sending_and_read_on(port: net.Port) {
   )
 }
 
-// The server is on a terminal of its own, with its log in a file.
-fn hang_up_during_a_game(port: net.Port, hang_up: fn(exec.Child)) {
-  options = exec.Start {
-    output: :terminal,
-    error: :file(log_file, :truncate),
-    input_permit: exec.any_input(),
-  }
+fn on_a_terminal(log: exec.Stdio) -> exec.Start {
+  exec.Start { output: :terminal, error: log, input_permit: exec.any_input() }
+}
 
-  server = launch(exec.any_command(server_words(port)), options)
-  player = net.connect("127.0.0.1", port)
-  ask(player, "new\nwait 1\n", "[day 2 ")
+// Returns the server, and its only player, who has reached that day of a game with a secret seed.
+fn launch_with_a_game(
+  command: exec.Command,
+  options: exec.Start,
+  day: Int,
+) -> (exec.Child, net.Conn) {
+  server = launch(command, options)
+  player = connect()
+  ask(player, "new\n" + "wait 1\n".repeat(day - 1), "[day {day} ")
+  (server, player)
+}
+
+fn hang_up_during_a_game(hang_up: fn(exec.Child)) {
+  options = on_a_terminal(log: fresh_log_file())
+  (server, player) = launch_with_a_game(exec.any_command(server_words()), options, day: 2)
   hang_up(server)
   check(read_to_end(player) == "The server is shutting down.\n", "the player is told of a hang-up")
   check(exec.wait_for_end(server) is :exited(0), "a hang-up stops the server cleanly")
@@ -303,11 +315,9 @@ fn close_terminal(server: exec.Child) {
   Net.close(Exec.stream(server, :output) else panic("it has a terminal"))
 }
 
-fn hang_up_under_nohup(port: net.Port) {
-  options = exec.Start { output: :pipe, error: :file(log_file, :truncate) }
-  server = launch(exec.any_program("nohup", server_words(port)), options)
-  player = net.connect("127.0.0.1", port)
-  ask(player, "new\nwait 1\n", "[day 2 ")
+fn hang_up_under_nohup() {
+  options = exec.Start { output: :pipe, error: fresh_log_file() }
+  (server, player) = launch_with_a_game(exec.any_program("nohup", server_words()), options, day: 2)
   send_sighup(server)
   _ = tasks.sleep(500ms)
   check(finish(player, "end\n").starts_with("Game over on day 2 "), "under nohup, a game goes on")
@@ -317,25 +327,21 @@ fn hang_up_under_nohup(port: net.Port) {
 const readme: [u8] = embed "../README.md"
 
 // README.md's line for starting the server, with this build and port.
-fn documented_command(port: net.Port) -> exec.Command {
+fn documented_command() -> exec.Command {
   text = readme.utf8_lossy()
   line = text.lines().first_where(line => line.starts_with("    tmp/main "))
     else panic("README.md shows how to start the server")
-  exec.any_shell("sh", line.replace("tmp/main", `exec "$PROGRAM"`).replace(":7070", ":{port}"))
+  exec.any_shell(
+    "sh",
+    line.replace("tmp/main", `exec "$PROGRAM"`).replace(":7070", ":{server_port()}"),
+  )
 }
 
-fn pause_the_terminal_during_a_game(port: net.Port) {
+fn pause_the_terminal_during_a_game() {
   (ctrl_s, ctrl_q) = ([u8(19)], [u8(17)])
   io.save(log_file, "an earlier run\n")
-  server = launch(documented_command(port), exec.Start {
-    output: :terminal,
-    error: :terminal,
-    input_permit: exec.any_input(),
-  })
-
+  (server, player) = launch_with_a_game(documented_command(), on_a_terminal(log: :terminal), day: 1)
   terminal = Exec.stream(server, :output) else panic("it has a terminal")
-  player = net.connect("127.0.0.1", port)
-  ask(player, "new\n", "[day 1 ")
   terminal.add(ctrl_s)
   _ = tasks.sleep(100ms)
   report = finish(player, "end\n")
@@ -358,23 +364,22 @@ fn pause_the_terminal_during_a_game(port: net.Port) {
 }
 
 fn main() {
-  port = settings.port("PORT") else panic("PORT isn't set")
-  with_server(port, log: :default, () => {
-    check(converse(port, "\n\nhelp").count("[no game") == 4, "a last line needs no line ending")
-    play_largest_game(port)
-    play_busiest_plans(port)
-    play_beside_a_flood(port)
-    play_with_a_full_house(port)
-    send_without_reading(port)
+  with_server(log: :default, () => {
+    check(converse("\n\nhelp").count("[no game") == 4, "a last line needs no line ending")
+    play_largest_game()
+    play_busiest_plans()
+    play_beside_a_flood()
+    play_with_a_full_house()
+    send_without_reading()
   })
 
-  with_server(port, log: :pipe, () => play_while_the_log_is_stuck(port))
-  shut_down_a_full_house(port)
-  with_server(port, log: :file(log_file, :truncate), () => finish_sending_and_read_on(port))
-  leave_with_lines_unanswered(port)
-  with_server(port, log: :file(log_file, :truncate), () => play_while_visitors_vanish(port))
-  hang_up_under_nohup(port)
-  hang_up_during_a_game(port, send_sighup)
-  hang_up_during_a_game(port, close_terminal)
-  pause_the_terminal_during_a_game(port)
+  with_server(log: :pipe, () => play_while_the_log_is_stuck())
+  shut_down_a_full_house()
+  with_server(log: fresh_log_file(), () => finish_sending_and_read_on())
+  leave_with_lines_unanswered()
+  with_server(log: fresh_log_file(), () => play_while_visitors_vanish())
+  hang_up_under_nohup()
+  hang_up_during_a_game(send_sighup)
+  hang_up_during_a_game(close_terminal)
+  pause_the_terminal_during_a_game()
 }
