@@ -36,7 +36,10 @@ pub fn partner_of(bay: Bay) -> Bay {
 // The batches take turns along the racks, so mirror partners are never from the same one.
 pub fn batch_of(bay: Bay) -> Batch { Batch.all[bay % 3] }
 
-pub fn bays_of(batch: Batch) -> List<Bay> { all_bays.filter(bay => batch_of(bay) == batch) }
+const bays_by_batch: List<List<Bay>> =
+  Batch.all.map(batch => all_bays.filter(bay => batch_of(bay) == batch))
+
+pub fn bays_of(batch: Batch) -> [Bay] { bays_by_batch[Int(batch)] }
 
 // The most spares of one batch that may be on the shelf and on order together.
 pub const max_stock = 99
