@@ -1,47 +1,102 @@
 # Guess the Failing Drives
 
-A training game about when to replace disks. You run 24 simulated drives in mirrored pairs for 120 days. They come from three batches, each with its own hidden Weibull wear-out curve. Each day you see failures, warnings and spares, and you order, swap or wait. At the end the server reveals the curves. If you reached day 120, it scores your waste and losses against the best fixed-age policy for them.
+This is a training game in which data-centre technicians learn when to replace disks. You run 24 simulated drives in mirrored pairs for 120 days. They come from three batches, each with its own hidden Weibull wear-out curve. Each day you see failures, warnings and spares, and you order, swap or wait. You pay points for failures, lost data and wasted life, so a low total is good. At the end the server reveals the curves, and compares your costs with those of the best fixed-age policy for them.
+
+## Running the server
+Build the server and start it:
 
     stet build
     tmp/main --listen 127.0.0.1:7070 2>> drives.log
 
 That appends the log to a file, because a terminal or a pipe [can lose lines](#when-lines-can-be-lost), and a secret game's seed with them. Watch it with `tail -f drives.log`. If the server doesn't start, the reason is in that file too.
 
-Connect with any line client, such as `nc 127.0.0.1 7070`, and type `help` for the commands and prices. `new` starts a game with a secret seed, and `new 42` always gives the same fleet:
-
-    order A 2
-    Ordered 2 of batch A, to arrive on day 4.
-    [day 1 of 120 | spares A:1 B:1 C:1]
-    wait 30
-    Day 4.
-    Delivered: 2 of batch A.
-    Oldest: A in 101 at age 33, B in 105 at age 27, C in 308 at age 30.
-    [day 4 of 120 | spares A:3 B:1 C:1]
-    swap 101
-    Bay 101: pulled working A0-1, fitted A1-1 at age 3.
-    [day 4 of 120 | spares A:2 B:1 C:1]
-
-You can also give a batch a standing plan. `plan A 40 2` replaces batch A's failed drives, swaps the others at age 40, and orders ahead with 2 spares in reserve. The age may be `never`. `plan A off` removes the plan, and `plan` lists all three. Plans act as each day closes, after you do, and a `wait` goes on past a planned batch's deliveries, dead spares and failures. Plans ignore warnings, so if one fits a spare that has a warning, the `wait` stops on the next day. After `new 7`:
-
-    plan C never 1
-    Plan for C: no early swaps, keep 1.
-    [day 1 of 120 | spares A:1 B:1 C:1]
-    wait 10
-    Day 2.
-    FAILED: bay 308 (C0-24) at age 26.
-    Plan: Bay 308: pulled failed C0-24, fitted C1-1 at age 1.
-    Plan: Ordered 1 of batch C, to arrive on day 10.
-    Day 8.
-    WARNING: bay 304 (B0-20) at age 12.
-    ...
-
-The final report grades the last age that you set for each batch, by how much more it costs per day in the long run than the policy's. Unlike the score, that has no luck in it.
-
-A game with a seed that you chose is practice, since another game of that seed shows its curves. The final report says whether the seed was chosen or secret.
-
 Ctrl-C, SIGTERM or a hang-up (SIGHUP, which closing the server's terminal sends) shuts the server down: it tells the players, logs their games and exits with 0. Under `nohup`, it goes on through a hang-up.
 
-There's no sign-in and no limit for each address, so serve it only on a network that you trust. Nothing is saved.
+There's no sign-in and no limit for each address, so serve it only on a network that you trust. Nothing is saved but the log.
+
+## Playing
+Connect with any line client, such as `nc 127.0.0.1 7070`, and type `help` for the commands and prices. Here is a short game, from its start to its report. Type the lines that are marked with `>`, without the mark.
+
+```text
+> new 42
+New game, with seed 42. Each row is a mirror.
+bay  drive  age  health  |  bay  drive  age  health
+101  A0-1    30  ok      |  102  B0-2    14  ok
+103  C0-3     9  ok      |  104  A0-4     3  ok
+105  B0-5    24  ok      |  106  C0-6    24  ok
+107  A0-7    14  ok      |  108  B0-8     7  ok
+201  C0-9    14  ok      |  202  A0-10    5  ok
+203  B0-11    7  ok      |  204  C0-12   18  ok
+205  A0-13    3  ok      |  206  B0-14   11  ok
+207  C0-15    8  ok      |  208  A0-16   13  ok
+301  B0-17   16  ok      |  302  C0-18   22  ok
+303  A0-19   12  ok      |  304  B0-20   14  ok
+305  C0-21   25  ok      |  306  A0-22    1  ok
+307  B0-23    5  ok      |  308  C0-24   27  ok
+Spares: A1-1 at age 0, B1-1 at age 0, C1-1 at age 0.
+[day 1 of 120 | spares A:1 B:1 C:1]
+> order A 2
+Ordered 2 of batch A, to arrive on day 4.
+[day 1 of 120 | spares A:1 B:1 C:1]
+> wait 30
+Day 4.
+Delivered: 2 of batch A.
+Oldest: A in 101 at age 33, B in 105 at age 27, C in 308 at age 30.
+[day 4 of 120 | spares A:3 B:1 C:1]
+> swap 101
+Bay 101: pulled working A0-1, fitted A1-1 at age 3.
+[day 4 of 120 | spares A:2 B:1 C:1]
+> plan A 40 2
+Plan for A: swap at age 40, keep 2.
+[day 4 of 120 | spares A:2 B:1 C:1]
+> wait 10
+Day 12.
+FAILED: bay 306 (A0-22) at age 12.
+Plan: Bay 306: pulled failed A0-22, fitted A4-1 at age 8.
+Plan: Ordered 1 of batch A, to arrive on day 15.
+Day 14.
+Oldest: A in 107 at age 27, B in 105 at age 37, C in 308 at age 40.
+On order: 1 A on day 15.
+[day 14 of 120 | spares A:1 B:1 C:1]
+> end
+Game over on day 14 of 120. The seed was 42, which you chose.
+
+The true Weibull curves, and the best fixed age to swap each batch, in days:
+batch  shape  scale  swap at  keep  your age  extra
+A        1.2     59    never     1        40    29%
+B        3.1     80       58     1         -      -
+C        7.1    106       81     0         -      -
+Here "keep" is the policy's reserve, "your age" is the last that you planned, and
+"extra" is how much more yours costs per day in the long run than "swap at" does.
+
+Your costs, and those of a policy that swapped at those ages over the same days:
+                   price  you  cost  policy  cost
+drives bought         20    3    60       1    20
+early swaps           10    1    10       0     0
+drive-days wasted      1   44    44       0     0
+failures             150    1   150       1   150
+bay-days down         10    0     0       0     0
+data losses          500    0     0       0     0
+total                           264           170
+
+No score: only a game that reaches day 120 is scored.
+Type new 42 to play this fleet again.
+[no game | type new or help]
+```
+
+`new 42` always gives that fleet. A game with a seed that you chose is practice, since another game of that seed shows its curves. `new` by itself starts a game with a secret seed, and the report says which kind yours was.
+
+### Plans and waits
+A batch can have a standing plan. `plan A 40 2` replaces batch A's failed drives, swaps the others at age 40, and orders ahead with 2 spares in reserve. The age may be `never`. `plan A off` removes the plan, and `plan` lists all three. Plans act as each day closes, after you do, and they ignore warnings.
+
+A `wait` stops early when you're needed. That's on a day with a new warning in a bay, a data loss or any news of a batch without a plan, and on the day after a plan fits a spare that has a warning. It goes on past a planned batch's deliveries, dead spares and failures.
+
+### Par, and what it measures
+A game that reaches day 120 is scored against par. Par is the total of a policy that plays your seed, knows the true curves, and swaps each batch at the fixed age that costs least in the long run. For example, seed 42 with a plan of `55 2` for each batch, and then nothing but waits, ends 1169 over par.
+
+Par ignores warnings, and it ignores the game's end, so it goes on swapping early right up to day 120. A trainee can therefore beat it without learning the curves, by swapping the drives that warn or by easing off in the last days.
+
+The report's "extra" column is the better measure of whether you've learned them. It takes the last age that you planned for each batch, and says how much more that costs per day in the long run than the policy's age does. Unlike the score, it has no luck in it.
 
 ## The log
 The log, on standard error, tells who joined and left, and has two lines for each game:
@@ -55,7 +110,7 @@ The log, on standard error, tells who joined and left, and has two lines for eac
     player 1 abandoned seed 7558556306828546787 on day 2
     player 1 left (closed)
 
-A game is "finished" if it ended with a report, and the total and score are the report's. It's "abandoned" if it ended without one: at `quit`, with its connection or at a shutdown. To go over a game, type `new` and the seed in its second line. A secret seed is logged only there, since it would give the curves away while the game is on. Players are numbered from 1 again each time that the server starts.
+A game is "finished" if it ended with a report, and the total and score are the report's. It's "abandoned" if it ended without one: at `quit`, with its connection or at a shutdown. To go over a game, type `new` and the seed in its second line. A chosen seed is in the first line too, but a secret one would give the curves away while the game is on. Players are numbered from 1 again each time that the server starts.
 
 ### When lines can be lost
 Games mustn't wait for the log, so the server drops lines that it can't write, even a game's.
