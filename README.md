@@ -120,70 +120,101 @@ Games mustn't wait for the log, so the server drops lines that it can't write, e
 
 If the log takes lines again while the server runs, one says how many were dropped. Lines that are lost at a shutdown may go uncounted, and the exit code is still 0. Wherever the log goes, a server that's killed outright, as by `kill -9`, writes no second line for the games that are on.
 
-## What's proved
-These are about the game itself. That your commands are read correctly, and that the replies tell the truth, is only tested.
-- No order, swap or wait changes any drive's failure day.
-- A swap is refused exactly when it would take out a working drive whose partner is down, or its batch has no spare on the shelf. A refused swap changes nothing.
-- Any other swap uses one working spare, the first that was bought, so spares never go negative.
-- Nothing that you, a plan or the policy does takes a mirror's last working drive out of its bay.
-- An order's drives join the shelf on exactly the day that's stated, which is today plus the batch's lead time.
-- Waste is the sum of the days that each drive had left when it was swapped early. A failed drive adds none.
-- A mirror loses data once on the day that its last working drive fails, and on no other day.
-- A score is worked out exactly when you finish a game that has reached day 120. Its value is only tested.
-- The report is told truly whether this game's seed was secret or chosen.
+## What's proved, and what's only tested
+A rule that's **proved** holds for every seed and every way of playing. One that's **tested** has been tried only on examples. The proofs are about the game behind the words, so start with these:
 
-These are about plans. That the plans which act are the ones that you last set, and not one that you turned off, is only tested.
-- Plans never touch a batch without a plan.
-- A plan swaps only in bays whose drive had failed, or had reached the plan's age, when its turn began. That it makes every swap that it should, in the right order and only once for each bay, is only tested.
-- A plan's order brings its stock up to its reserve, plus a spare for each bay that's down or will be due by the delivery, and no higher. The sum is proved. That each plan orders by it every day, with its own figures and bays, is only tested.
-- Plans record each swap and order that they make, and no others.
-- Plans act only as a day closes, and each day that you leave or finish on closes once. That they then take exactly one turn is only tested.
-- A new game starts with no plans.
-- A `wait` stops on any day with a new warning in a bay, a data loss, or news of a batch without a plan. It also stops on the day after a plan fits a spare that has a warning. Otherwise it runs for the days that you asked for, or to day 120.
+| Standing | Commands and replies |
+|-|-|
+| Tested | Your commands are read correctly, and you're charged the prices that `help` lists. |
+| Tested | Each reply during a game is true, and says nothing more. Whole games are compared, byte for byte, with a narrator that words them from a plain model's past. |
 
-These are about what's hidden:
-- The true curves and a secret seed are read out only as your game ends, when you finish it or leave. No command runs a second game ahead to see what will fail.
-- Until then, replies can draw only on what has happened so far, and on today's health of the drives that you hold.
-- A drive's health shows no warning or failure before its day, and a warning stays until the drive fails.
-- A plan can learn only of the failures that have happened so far. It sees no warning and no curve.
-- The curves decide when drives fail. They aren't used to pick the first drives' ages or how a drive warns. That the curves get random numbers of their own is only tested.
+| Standing | The game |
+|-|-|
+| **Proved** | No order, swap or wait changes any drive's failure day. |
+| **Proved** | A swap is refused exactly when it would take out a working drive whose partner is down, or its batch has no spare on the shelf. A refused swap changes nothing. |
+| **Proved** | Any other swap uses one working spare, the first that was bought, so spares never go negative. |
+| **Proved** | Nothing that you, a plan or the policy does takes a mirror's last working drive out of its bay. |
+| **Proved** | An order's drives join the shelf on exactly the day that's stated, which is today plus the batch's lead time. |
+| **Proved** | Waste is the sum of the days that each drive had left when it was swapped early. A failed drive adds none. |
+| **Proved** | A mirror loses data once on the day that its last working drive fails, and on no other day. |
+| Tested | Lives follow the revealed curves, and the batches' curves differ. Drives warn about as often and as early as they should. |
 
-Those five trust the few functions in world.stet and game.stet that may read a secret, which package.stet and main.stet list. A leak inside one of them could get past the proofs. Nor do the proofs cover the time that a reply takes, what can be inferred from the failures so far, or someone who knows the seed. A search of all 2^63 seeds would find a secret one from the first drives' ages.
+| Standing | Plans and waits |
+|-|-|
+| **Proved** | A new game starts with no plans, and plans never touch a batch that has none. |
+| **Proved** | A plan swaps only in bays whose drive had failed, or had reached the plan's age, before the plans acted that day. |
+| **Proved** | When a plan orders, it brings its stock up to its reserve, plus a spare for each bay that's down or will be due by the delivery, and no higher. |
+| **Proved** | Plans record each swap and order that they make, and no others. |
+| **Proved** | Plans act only as a day closes, and each day that you leave or finish on closes once. |
+| **Proved** | A `wait` stops on any day with a new warning in a bay, a data loss, or news of a batch without a plan. It also stops on the day after a plan fits a spare that has a warning. Otherwise it runs for the days that you asked for, or to day 120. |
+| Tested | The plans that act are the ones that you last set, and not one that you turned off. They act exactly once as a day closes. |
+| Tested | A plan makes every swap that it should, in the right order and only once for each bay. It orders on every day that it should, by its own figures and its own batch's bays. |
+| Tested | Typing a plan's swaps and orders by hand gives the same news and costs. That's tried on ten seeds. |
 
-And these are about the server:
-- Handling one player's input or departure changes no other player's game, and doesn't send to, pause or close another's connection. Each player's turn answers at most one line.
-- A turn always leaves its player due another, waiting for room to send, or being read from. A turn that drops its player closes the connection.
-- A game gets one first line in the log as it starts. It gets one second line when its report is sent, or when the server drops it with no report.
-- The figures that are handed to the log are the game's own: its seed, day and total, and a score exactly on day 120. A first line is handed the seed exactly when the player chose it.
-- No index, sum or range in the program's own code can go out of bounds, apart from the checks below. Libraries aren't covered.
+| Standing | The report |
+|-|-|
+| **Proved** | A score is worked out exactly when you finish a game that has reached day 120. |
+| **Proved** | The code that writes the report is told truly whether this game's seed was secret or chosen. |
+| Tested | The report's words and the score's value are right. |
+| Tested | The policy's ages and reserves are the right ones, for some known curves. Its costs over whole games agree with a plain model's, and are fixed for four seeds. |
+| Tested | The policy's ages and reserves, set as plans on day 1, finish level with par. That's tried on generated seeds. |
+| Tested | "Your age" is the last that you planned, and "extra" agrees with a plain sum on generated curves and ages. |
 
-The words of the log's lines, their match with the report, and that a shutdown logs every game are only tested. That a player's close or reset is noticed within a few seconds, and frees the place, also depends on the event loop and the connection library, and is only tested.
+| Standing | What's hidden |
+|-|-|
+| **Proved** | The true curves and a secret seed are read out only as your game ends, when you finish it or leave. No command runs a second game ahead to see what will fail. |
+| **Proved** | Until then, replies can draw only on what has happened so far, and on today's health of the drives that you hold. |
+| **Proved** | A drive's health shows no warning or failure before its day, and a warning stays until the drive fails. |
+| **Proved** | A plan can learn only of the failures that have happened so far. It sees no warning and no curve. |
+| **Proved** | The curves decide when drives fail. They aren't used to pick the first drives' ages or how a drive warns. |
+| Tested | The curves get random numbers of their own. |
 
-## What's checked at run time
-These assumptions would stop the server if they were false:
+Those five proofs trust the few functions in world.stet and game.stet that may read a secret, which package.stet and main.stet list. A leak inside one of them could get past the proofs. Nor do the proofs cover the time that a reply takes, what can be inferred from the failures so far, or someone who knows the seed. A search of all 2^63 seeds would find a secret one from the first drives' ages.
+
+| Standing | The server |
+|-|-|
+| **Proved** | Handling one player's input or departure changes no other player's game, and doesn't send to, pause or close another's connection. Each player's turn answers at most one line. |
+| **Proved** | A turn always leaves its player due another, waiting for room to send, or being read from. A turn that drops its player closes the connection. |
+| **Proved** | No index, sum or range in the program's own code can go out of bounds, apart from the checks at run time below. Libraries aren't covered. |
+| Tested | A player's close or reset is noticed within a few seconds, and frees the place. |
+| Tested | Players don't hold each other up, even with floods, slow readers and 1,000 connections. The limits on time and places hold. |
+| Tested | The server starts and shuts down as described above. |
+
+| Standing | The log |
+|-|-|
+| **Proved** | The server logs one first line as a game starts. It logs one second line when the report is sent, or when it drops the game with no report. |
+| **Proved** | The figures that a session hands to the server for the log are the game's own: its seed, day and total, and a score exactly on day 120. For a first line, it hands over the seed exactly when the player chose it. |
+| Tested | Those figures reach the log's lines, which agree with the report. The log has only the kinds of line shown above, in that order. |
+| Tested | A shutdown logs every game, and a logged seed brings up the same fleet. |
+| Tested | Games go on when nobody reads the log, and the command at the top keeps a game's lines while the terminal is paused. |
+
+These assumptions are checked at run time, and would stop the server if they were false:
 - No draw gives a life of more than 10,000 days, and no curve needs a reserve of more than 8 spares. Both are also tested on every curve.
 - The counts of drives bought and of connections fit in 64 bits.
 - The listener has a port.
 
-## What's only tested
-- That lives follow the revealed curves, that the batches' curves differ, and how often and how early drives warn.
-- That the policy's ages and reserves are the right ones, for some known curves. Its costs over whole games are compared with a plain model's, and are fixed for four seeds.
-- That the policy's ages and reserves, set as plans on day 1, finish level with par, on generated seeds. That typing a plan's swaps and orders by hand gives the same news and costs, on ten seeds.
-- The report's "your age" and "extra". The percentage is compared with a plain sum, on generated curves and ages.
-- That each reply during a game is true and says nothing more. Whole games are compared, byte for byte, with a narrator that words them from a plain model's past.
-- Reading commands, the prices and the final report.
-- That the log has only the lines shown above, in that order, and that a logged seed brings up the same fleet. That games go on when nobody reads the log, and that the command at the top keeps a game's lines while the terminal is paused.
-- That players don't hold each other up, with floods, slow readers and 1,000 connections, and the limits on time and places.
-
 ## The code
-| In src/ | |
+`stet prove --thorough` runs the proofs, and `stet test --thorough --scripts` runs the tests. NOTES.md has the rules that a change has to keep.
+
+| In src/ | What it holds |
 |-|-|
 | rules, tally | What every player knows: racks, lead times and prices |
 | world | What a seed decides: the sealed curves, and each drive's fate |
-| game | Days, orders and swaps |
+| game | The fleet, and what an order, a swap or a new day does to it |
 | plan | What a standing plan does each day |
-| policy | The best fixed-age policy |
-| command, session, view, help, report | One player's lines and replies |
-| milestone | What the log may be told of a game |
-| server, main | The event loop and the log |
-| model.tests, narrator.tests | A plain model of the game, and the replies that it calls for |
+| days | How a day closes, and where a `wait` stops |
+| policy, score | The best fixed-age policy, and how a total compares with it |
+| command, session | Reading one player's lines, and acting on them |
+| view, help, report | The words of the replies |
+| milestone, log | What the log may be told of a game, and its lines |
+| server, main | The event loop, and starting and stopping |
+
+A module's tests are in the .tests file of the same name. These have no module:
+
+| Tests | What they hold |
+|-|-|
+| src/player.tests | A player for other tests, who types lines and reads reports |
+| src/model.tests, src/narrator.tests | A plain model of the game, and the replies that it calls for. They're kept apart from the code that they check |
+| src/whole_games.tests, src/endings.tests | Whole games, compared with the narrator or judged by their reports |
+| src/readme.tests | The example above |
+| test/ | Scripts that run the built server on real sockets |
