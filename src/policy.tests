@@ -1,4 +1,3 @@
-import arrays
 import ./model { Model }
 import ./rules { last_day }
 import ./world { Seed, World }
@@ -80,11 +79,12 @@ test "an age that costs less than par's has no extra cost" {
 // The cost of 40 games, with each swap age at this percentage of the best one.
 fn cost_with_ages_at(percent: Int) -> i128 {
   List.filled_by(40, seed => World.new(seed).unseal()).sum(truth => {
-    plans = arrays.map(best_plans(truth), best => {
-      plan = best else return none
-      age = plan.swap_age else return plan
-      Plan { ..plan, swap_age: SwapAge.of(age * percent / 100) }  // No drive reaches a higher one.
-    })
+    var plans = best_plans(truth)
+    for edit best in plans {
+      if edit best is some(plan) and plan.swap_age is some(age) {
+        plan.swap_age = SwapAge.of(age * percent / 100)  // No drive reaches a higher one.
+      }
+    }
 
     play(truth, plans, last_day).total_cost()
   })
